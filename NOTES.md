@@ -1,0 +1,23 @@
+# Notes
+
+## Open questions
+- **Is this the library's shorthand?** SPEC.md calls it private and gives no sample. The one in
+  README.md is modeled on printed bibliographies, and has yet to meet a real catalog.
+- **Does a page with two scans need rescanning?** It does here, since either image may be another
+  page under the wrong label. If a later scan should replace an earlier one, this has to change.
+- **Who wins when the old and the new reader count differently?** Neither. The command names the
+  difference, and prints no result.
+- **How large can a book be?** SPEC.md gives no limit, so there's none. A slip such as
+  `A^8888888888` is taken at its word, and runs out of memory.
+
+## Rules that must always hold
+1. Every surviving leaf has exactly one front and one back.
+2. A leaf has at most one partner on its sheet, and is that partner's partner.
+3. A leaf recorded as lost is never requested for scanning.
+4. Inserting a single leaf never changes which other leaves are partners.
+5. A surviving page that has no scan is always requested.
+6. Nothing is reported about a book whose leaves the two readers count differently.
+
+## Other rules
+- Losing a leaf renames no other leaf, and its partner doesn't get a new one.
+- The order of the scans doesn't matter.
