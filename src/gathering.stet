@@ -1,0 +1,167 @@
+// One bundle of nested sheets: which leaves it has, which of them share a sheet, and which are
+// lost.
+
+// D4 is { number: 4 }, and D4+1, the first leaf inserted after it, is { number: 4, extra: 1 }. So a
+// leaf keeps its name whatever is added or lost, and names sort in the order of the book.
+pub data Leaf { number: Int, extra: Int = 0 }
+
+pub Leaf is Ordered
+
+pub fn Leaf.name(self, signature: Str) -> Text {
+  if @extra == 0 { "{signature}{@number}" } else { "{signature}{@number}+{@extra}" }
+}
+
+// Leaves that were added after an original one, or at the front if `after` is 0. They're either
+// single, or folded into nested sheets.
+pub data Insertion { after: Size, leaves: Size, is_folded: Bool = false }
+
+// What a formula says about one gathering, which may be impossible.
+pub data Description {
+  signature: Text,
+  size: Size,
+  insertions: List<Insertion> = [],
+  lost: List<Leaf> = [],
+}
+
+pub type Impossible = unfoldable(Int) | no_such_leaf(Leaf) | lost_twice(Leaf)
+
+pub type Gathering {
+  pub readonly leaves: Set<Leaf> = Set(),
+  pub readonly partners: Map<Leaf, Leaf> = Map(),
+  pub readonly lost: Set<Leaf> = Set(),
+  // How many leaves have been inserted after each original one.
+  inserted_after: Map<Int, Int> = Map(),
+}
+  // **One partner.** Partners are two different leaves, and neither is anyone else's partner.
+  claim every leaf, partner in @partners {
+    leaf != partner and @leaves.has(leaf) and @partners.get(partner) == leaf
+  }
+  claim every leaf in @lost { @leaves.has(leaf) }
+  claim every leaf in @leaves { leaf.extra <= (@inserted_after.get(leaf.number) else 0) }
+  claim every _, count in @inserted_after { count >= 0 }
+
+// The first leaf shares a sheet with the last, the second with the one before that, and so on.
+spec fn is_nested(partners: Map<Leaf, Leaf>, size: Size) -> Bool {
+  size == 1 or every number in 1..=size {
+    partners.get(Leaf { number }) is some(partner)
+      and partner.number == size + 1 - number
+      and partner.extra == 0
+  }
+}
+
+pub fn Gathering.of(description: Description) -> Gathering {
+  // The original leaves pair up in the same way, whatever is inserted or lost.
+  claim if succeeds { is_nested(result.partners, description.size) }
+  claim if succeeds {
+    every leaf: Leaf { result.lost.has(leaf) == description.lost.has(leaf) }
+  }
+
+  size = description.size
+  if size != 1 and not is_foldable(size) { fail Impossible.unfoldable(size) }
+
+  var gathering = Gathering.folded(size)
+  for insertion in description.insertions {
+    invariant is_nested(gathering.partners, size) and gathering.lost.is_empty()
+
+    if insertion.after > size {
+      fail Impossible.no_such_leaf(Leaf { number: insertion.after })
+    }
+
+    if not insertion.is_folded {
+      for _ in 0..insertion.leaves { gathering.insert_single(insertion.after) }
+    } else if is_foldable(insertion.leaves) {
+      gathering.insert_sheets(insertion.after, insertion.leaves / 2)
+    } else {
+      fail Impossible.unfoldable(insertion.leaves)
+    }
+  }
+
+  for at, leaf in description.lost {
+    invariant every any_leaf: Leaf {
+      gathering.lost.has(any_leaf) == description.lost[..at].has(any_leaf)
+    }
+
+    gathering.lose(leaf)
+  }
+
+  gathering
+}
+
+fn is_foldable(leaves: Int) -> Bool { leaves > 0 and leaves % 2 == 0 }
+
+// The gathering as it left the printer.
+fn Gathering.folded(size: Size) -> Gathering {
+  proved require size == 1 or is_foldable(size)
+  claim is_nested(result.partners, size) and result.lost.is_empty()
+
+  var gathering = Gathering {}
+  if size == 1 {
+    gathering.leaves.add(Leaf { number: 1 })
+    return gathering
+  }
+
+  for sheet in 0..size / 2 {
+    invariant every leaf in gathering.leaves { leaf.number <= sheet or leaf.number > size - sheet }
+    invariant every number in 1..=size {
+      if number <= sheet or number > size - sheet {
+        gathering.partners.get(Leaf { number }) == Leaf { number: size + 1 - number }
+      }
+    }
+
+    gathering.add_sheet(Leaf { number: 1 + sheet }, Leaf { number: size - sheet })
+  }
+
+  gathering
+}
+
+fn Gathering.add_sheet(edit self, first: Leaf, second: Leaf) {
+  proved require first != second and not @leaves.has(first) and not @leaves.has(second)
+  proved require first.extra <= @inserted_at(first.number)
+  proved require second.extra <= @inserted_at(second.number)
+
+  @leaves.add(first)
+  @leaves.add(second)
+  @partners[first] = second
+  @partners[second] = first
+}
+
+fn Gathering.inserted_at(self, number: Int) -> Int { @inserted_after.get(number) else 0 }
+
+fn Gathering.insert_single(edit self, after: Int) {
+  // **Partners stay.** There's one new leaf, which has no partner, and no other leaf's changes.
+  claim identical(@partners, old @partners)
+  claim @leaves.size == (old @leaves).size + 1
+
+  extra = @inserted_at(after) + 1
+  @inserted_after[after] = extra
+  @leaves.add(Leaf { number: after, extra })
+}
+
+fn Gathering.insert_sheets(edit self, after: Int, sheets: Size) {
+  claim every leaf in old @leaves { @partners.get(leaf) == (old @partners).get(leaf) }
+
+  first = @inserted_at(after) + 1
+  last = first + 2 * sheets - 1
+  @inserted_after[after] = last
+  for sheet in 0..sheets {
+    invariant @inserted_at(after) == last
+    invariant every leaf in @leaves {
+      leaf.number != after or leaf.extra < first + sheet or leaf.extra > last - sheet
+    }
+
+    invariant every leaf in old @leaves { @partners.get(leaf) == (old @partners).get(leaf) }
+
+    @add_sheet(
+      Leaf { number: after, extra: first + sheet },
+      Leaf { number: after, extra: last - sheet },
+    )
+  }
+}
+
+fn Gathering.lose(edit self, leaf: Leaf) {
+  if not @leaves.has(leaf) { fail Impossible.no_such_leaf(leaf) }
+  if not @lost.add(leaf) { fail Impossible.lost_twice(leaf) }
+}
+
+// All of the leaves, lost ones included, from the front of the gathering to its back.
+pub fn Gathering.in_order(self) -> List<Leaf> { @leaves.keys().sorted() }

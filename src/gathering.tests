@@ -1,0 +1,75 @@
+fn described(
+  size: Size,
+  take insertions: List<Insertion>,
+  take lost: List<Leaf> = [],
+) -> Gathering {
+  Gathering.of(Description { signature: "A", size, insertions, lost })
+}
+
+// Lists the leaves in order, each with its partner after a colon.
+fn Gathering.sketch(self) -> Text {
+  @in_order()
+    .map(leaf => leaf.name("") + (@partners.get(leaf).map(other => other.name(":")) else ""))
+    .join(" ")
+}
+
+expect described(1, []).sketch() == "1"
+expect described(6, []).sketch() == "1:6 2:5 3:4 4:3 5:2 6:1"
+expect described(2, [], [Leaf { number: 1 }]).sketch() == "1:2 2:1"
+
+test "leaves inserted in one place are numbered in the order given" {
+  insertions: List<Insertion> = [
+    Insertion { after: 1, leaves: 1 },
+    Insertion { after: 0, leaves: 2 },
+    Insertion { after: 1, leaves: 4, is_folded: true },
+  ]
+  expect described(2, insertions).sketch() == "0+1 0+2 1:2 1+1 1+2:1+5 1+3:1+4 1+4:1+3 1+5:1+2 2:1"
+}
+
+test "an impossible gathering is refused" {
+  expect described(each(0, 3), []) fails :unfoldable(_)
+  expect described(4, [Insertion { after: 1, leaves: 3, is_folded: true }]) fails :unfoldable(3)
+  expect described(4, [Insertion { after: 5, leaves: 1 }]) fails :no_such_leaf(_)
+  expect described(4, [], [Leaf { number: each(0, 5) }]) fails :no_such_leaf(_)
+  expect described(4, [], [Leaf { number: 1, extra: 1 }]) fails :no_such_leaf(_)
+  expect described(4, [], [Leaf { number: 1 }, Leaf { number: 1 }]) fails :lost_twice(_)
+}
+
+type Few = Int where 0 <= it <= 4
+type Paper = single | fold(Int)
+
+// Stacks paper as a binder would, where two leaves are partners if they're halves of one fold.
+test "partners match a stack of real paper" (more_sheets: Few, additions: List<(Few, Few)>) {
+  size = 2 * (more_sheets + 1)
+  var slots = List<List<Paper>>()
+  slots.push([])
+  for sheet in 0..size / 2 {
+    slots.insert(1, [:fold(sheet)])
+    slots.push([:fold(sheet)])
+  }
+
+  var insertions = List<Insertion>(), folds = size
+  for (place, sheets) in additions {
+    after = place % (size + 1)
+    insertions.push(Insertion { after, leaves: max(2 * sheets, 1), is_folded: sheets > 0 })
+    var bundle: List<Paper> = if sheets == 0 { [:single] } else { [] }
+    for _ in 0..sheets {
+      folds += 1
+      bundle.insert(0, :fold(folds))
+      bundle.push(:fold(folds))
+    }
+
+    slots[after].append(bundle)
+  }
+
+  stack = slots.flat_map(slot => slot)
+  gathering = described(size, insertions)
+  leaves = gathering.in_order()
+  expect leaves.size == stack.size
+  for i, paper in stack {
+    for j, other in stack {
+      expect (gathering.partners.get(leaves[i]) == leaves[j])
+        == (i != j and paper != :single and paper == other)
+    }
+  }
+}
