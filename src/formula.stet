@@ -1,0 +1,124 @@
+// Reads the shorthand, which README.md describes. It doesn't ask whether the book could exist.
+//
+//     formula = run { space run }
+//     run     = signature [ "-" signature ] "^" number [ "(" note { "," note } ")" ]
+//     note    = "-" leaf | signature number "+" [ "^" ] number
+//     leaf    = signature number [ "+" number ]
+import scan { Scanner }
+import ./gathering { Description, Insertion, Leaf }
+import ./signatures { Signature }
+
+const digits = ascii_set("0123456789")
+const marks = ascii_set_where(c => c is 'A'..='Z' | 'a'..='z' | '*')
+const spaces = ascii_set(" \t\r\n")
+
+pub fn read(text: Str) -> List<Description> {
+  var scanner = scan.new(text), descriptions = List<Description>()
+  scanner.skip_while(spaces)
+  loop {
+    descriptions.append(read_run(edit scanner))
+    gap = scanner.eat_while(spaces)
+    if scanner.is_at_end() { return descriptions }
+    if gap.is_empty() {
+      fail scanner.error("expected a space before the next gathering")
+    }
+  }
+}
+
+fn read_run(edit scanner: Scanner) -> List<Description> {
+  names = read_signatures(edit scanner)
+  if not scanner.eat("^") { fail scanner.error("expected ^ and the number of leaves") }
+  size = read_number(edit scanner)
+  var run = Map.of(names, signature => (signature, Description { signature, size }))
+
+  if eat_after_spaces(edit scanner, "(") {
+    read_note(edit scanner, edit run)
+    while eat_after_spaces(edit scanner, ",") { read_note(edit scanner, edit run) }
+    scanner.skip_while(spaces)
+    if not scanner.eat(")") {
+      fail scanner.error("expected a comma or a closing parenthesis")
+    }
+  }
+
+  run.values()
+}
+
+// Leaves the spaces alone if something else follows them.
+fn eat_after_spaces(edit scanner: Scanner, symbol: Str) -> Bool {
+  var ahead = copy scanner
+  ahead.skip_while(spaces)
+  if not ahead.eat(symbol) { return false }
+  scanner = ahead
+  true
+}
+
+fn read_signatures(edit scanner: Scanner) -> List<Text> {
+  start = scanner.offset()
+  first = read_signature(edit scanner)
+  if not scanner.eat("-") { return [first.text()] }
+  signatures.run(first, read_signature(edit scanner))
+    else fail scanner.error_at(start, "a run goes forward through one alphabet, without J, U or W")
+}
+
+fn read_note(edit scanner: Scanner, edit run: Map<Text, Description>) {
+  scanner.skip_while(spaces)
+  is_loss = scanner.eat("-")
+  start = scanner.offset()
+  signature = read_signature(edit scanner).text()
+  edit description = run.get(signature)
+    else fail scanner.error_at(start, "a note about {signature} has to follow that gathering")
+
+  if is_loss {
+    description.lost.push(read_leaf(edit scanner))
+  } else {
+    description.insertions.push(read_insertion(edit scanner))
+  }
+}
+
+fn read_insertion(edit scanner: Scanner) -> Insertion {
+  after = read_number(edit scanner)
+  if not scanner.eat("+") {
+    fail scanner.error("expected + here, or - before a lost leaf")
+  }
+
+  is_folded = scanner.eat("^")
+  Insertion { after, leaves: read_positive(edit scanner), is_folded }
+}
+
+fn read_leaf(edit scanner: Scanner) -> Leaf {
+  number = read_number(edit scanner)
+  Leaf { number, extra: if scanner.eat("+") { read_positive(edit scanner) } else { 0 } }
+}
+
+fn read_signature(edit scanner: Scanner) -> Signature {
+  start = scanner.offset()
+  var round: Size = 1
+  if scanner.peek_byte() is some(first) and first.is_digit() {
+    round = read_number(edit scanner)
+
+    // Otherwise A, 1A and 01A would be three names for one gathering.
+    if first == '0' or round == 1 { fail scanner.error_at(start, "rounds are 2, 3, 4 and so on") }
+  }
+
+  mark = scanner.eat_while(marks)
+  if mark.is_empty() {
+    fail scanner.error_at(start, "expected a signature, such as A or 2B")
+  }
+
+  Signature { round, mark }
+}
+
+fn read_positive(edit scanner: Scanner) -> Size {
+  start = scanner.offset()
+  number = read_number(edit scanner)
+  if number == 0 { fail scanner.error_at(start, "expected 1 or more") }
+  number
+}
+
+fn read_number(edit scanner: Scanner) -> Size {
+  start = scanner.offset()
+  written = scanner.eat_while(digits)
+  if written.is_empty() { fail scanner.error("expected a number") }
+  if written.to_int() is some(number) and Size.of(number) is some(size) { return size }
+  fail scanner.error_at(start, "this number is too large")
+}

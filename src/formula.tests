@@ -1,0 +1,43 @@
+fn signatures_of(text: Str) -> Text { read(text).map(each => each.signature).join(" ") }
+
+fn refusal(text: Str) -> Text {
+  _ = read(text) catch e { return "{e.line}:{e.column} {e.message}" }
+  "accepted"
+}
+
+expect signatures_of("pi^1 *^2\r\n\tH-K^8 Aa^4\n") == "pi * H I K Aa"
+expect signatures_of("T-2B^8 9z-10a^4") == "T V X Y Z 2A 2B 9z 10a"
+expect read("A-2Z^8").size == 46
+
+test "each note goes to the gathering that it names" {
+  expect read("A-B^8 ( -B3,A4+2 , A0+^4, -A4+1 )") == [
+    Description {
+      signature: "A",
+      size: 8,
+      insertions: [
+        Insertion { after: 4, leaves: 2 },
+        Insertion { after: 0, leaves: 4, is_folded: true },
+      ],
+      lost: [Leaf { number: 4, extra: 1 }],
+    },
+    Description { signature: "B", size: 8, lost: [Leaf { number: 3 }] },
+  ]
+}
+
+test "a mistake is reported with its line and column" {
+  expect refusal("") == "1:1 expected a signature, such as A or 2B"
+  expect refusal("A^8\nB8") == "2:2 expected ^ and the number of leaves"
+  expect refusal("A^") == "1:3 expected a number"
+  expect refusal("A^8B^8") == "1:4 expected a space before the next gathering"
+  expect refusal("A^8(-A1") == "1:8 expected a comma or a closing parenthesis"
+  expect refusal("A^8(A1)") == "1:7 expected + here, or - before a lost leaf"
+  expect refusal("A^8(A1+0)") == "1:8 expected 1 or more"
+  expect refusal("A^8 B^8(-A1)") == "1:10 a note about A has to follow that gathering"
+  expect refusal(each("1A^8", "02A^8")) == "1:1 rounds are 2, 3, 4 and so on"
+}
+
+expect refusal(each("B-A^8", "A-A^8", "A-J^8", "A-c^8", "AB-C^8", "*-2*^8"))
+  == "1:1 a run goes forward through one alphabet, without J, U or W"
+
+expect refusal(each("A^9223372036854775807", "A^99999999999999999999"))
+  == "1:3 this number is too large"
