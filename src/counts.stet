@@ -1,6 +1,41 @@
-// The table of leaf counts.
+// Checks the old reader's leaf counts against the leaves themselves, and prints them as a table.
 import unicode
-import ./book { LeafCount }
+import ./book { Book, LeafCount }
+import ./old_reader { OldReader }
+
+pub data Disagreement { message: Text }
+
+// Fails unless the old reader finds, in the formula's text, just the leaves that the book has.
+pub fn check(book: Book, text: Str) {
+  claim if succeeds {
+    any OldReader.leaf_counts(given) returned answer {
+      given == text and answer == book.leaf_counts()
+    }
+  }
+
+  theirs = OldReader.leaf_counts(text) catch e {
+    fail Disagreement { message: "the old reader refuses this formula: {e.message}" }
+  }
+
+  ours = book.leaf_counts()
+  if theirs != ours {
+    fail Disagreement { message: first_difference(theirs, ours) }
+  }
+}
+
+fn first_difference(theirs: [LeafCount], ours: [LeafCount]) -> Text {
+  require theirs != ours
+
+  var at = 0
+  while theirs.get(at) == ours.get(at) { at += 1 }
+  "the old reader counts {in_words(theirs, at)}, but the new one counts {in_words(ours, at)}"
+}
+
+fn in_words(counts: [LeafCount], at: Int) -> Text {
+  count = counts.get(at) else return "no more gatherings"
+  "{count.signature} as {count.original} + {count.inserted} inserted"
+    + " - {count.lost} lost = {count.surviving}"
+}
 
 pub fn report(counts: [LeafCount]) -> Text {
   total = LeafCount {

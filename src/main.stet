@@ -6,6 +6,9 @@ import ./book { Book }
 import ./counts
 import ./formula
 
+// **Counts first.** No result is printed until the two readers have agreed.
+claim before io.write_stdout(_) { counts.check returned _ }
+
 // Reads the formula for a book's gatherings, such as: A-C^8 D^4(-D3, D2+1)
 data Options { command: Command }
 
@@ -14,9 +17,10 @@ type Command =
 
 Options is cli.Cli { command as "COMMAND" }
 
-table Trouble | exit_code: u8 {
-  bad_input   | 2
-  lost_output | 4
+table Trouble  | exit_code: u8 {
+  bad_input    | 2
+  disagreement | 3
+  lost_output  | 4
 }
 
 type Failure { trouble: Trouble, message: Text }
@@ -30,7 +34,12 @@ fn read_book(file: cli.File) -> Book {
     fail bad_input("{file}:{e.line}:{e.column}: {e.message}")
   }
 
-  Book.of(descriptions) catch e { fail bad_input("{file}: {e.message()}") }
+  volume = Book.of(descriptions) catch e { fail bad_input("{file}: {e.message()}") }
+  counts.check(volume, text) catch e {
+    fail Failure { trouble: :disagreement, message: "{file}: {e.message}" }
+  }
+
+  volume
 }
 
 fn print(text: Str) {

@@ -1,5 +1,6 @@
 // These tests run the real main on a simulated machine.
 import server/scenarios { CommandResult, run_command, start_command }
+import ./old_reader { OldReader }
 
 // Runs a test's commands with this formula in the file "book".
 fn with_book(text: Str, scene: fn()) {
@@ -32,6 +33,17 @@ test "a wrong formula is refused" with scenarios {
   with_book(text, () => {
     expect run_command("count book")
       == CommandResult { exit_code: 2, stderr: "gatherings: {message}\n" }
+  })
+}
+
+test "nothing is reported when the readers disagree" with scenarios {
+  with_book("A^2", () => {
+    OldReader.leaf_counts.answer_next([])
+    expect run_command("count book") == CommandResult {
+      exit_code: 3,
+      stderr: "gatherings: book: the old reader counts no more gatherings, "
+        + "but the new one counts A as 2 + 0 inserted - 0 lost = 2\n",
+    }
   })
 }
 

@@ -1,0 +1,32 @@
+import ./formula
+
+fn complaint(ours: Str, theirs: Str) -> Text {
+  volume = Book.of(formula.read(ours))
+  check(volume, theirs) catch e { return e.message }
+  "none"
+}
+
+test "the first difference is named" {
+  expect complaint("A-C^4", "A^4 B^4 C^4") == "none"
+  expect complaint("A-C^4(-B1)", "A-C^4(-C1)")
+    == "the old reader counts B as 4 + 0 inserted - 0 lost = 4, "
+      + "but the new one counts B as 4 + 0 inserted - 1 lost = 3"
+  expect complaint("A^4", "A-B^4").ends_with("the new one counts no more gatherings")
+  expect complaint("A^4", "A^3")
+    == "the old reader refuses this formula: FormulaError: A can't be folded from 3 leaves"
+}
+
+// Every text that's one edit away from a formula with each part of the shorthand.
+test "the two readers accept the same formulas, and count them alike" {
+  sample = "*^1 Z-2B^4 (-Z1,Z4+2, 2A0+^2, -2A0+2 )\nb^2"
+  for at in 0..=sample.size {
+    for replaced in 0..=min(1, sample.size - at) {
+      for added in "0123459AJZb*-+^(), \n\u{c}\u{663}".char_list().map(c => "{c}") + [""] {
+        text = sample[..at] + added + sample[at + replaced..]
+        ours: List<LeafCount> = Book.of(formula.read(text)).leaf_counts() catch _ { [] }
+        theirs: List<LeafCount> = OldReader.leaf_counts(text) catch _ { [] }
+        expect (text, ours) == (text, theirs)
+      }
+    }
+  }
+}
