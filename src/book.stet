@@ -1,5 +1,5 @@
 // A book's gatherings, in the order that they're sewn.
-import ./gathering { Description, Gathering, Impossible }
+import ./gathering { Description, Gathering, Impossible, Leaf }
 
 pub type Book { pub readonly gatherings: Map<Text, Gathering> }
 
@@ -16,9 +16,22 @@ pub fn ImpossibleBook.message(self) -> Text {
   }
 }
 
+// The gathering is there, with its sheets nested, and just the leaves recorded as lost are lost.
+spec fn is_kept(description: Description, gatherings: Map<Text, Gathering>) -> Bool {
+  gatherings.get(description.signature) is some(bundle)
+    and gathering.is_nested(bundle.partners, description.size)
+    and every leaf: Leaf { bundle.lost.has(leaf) == description.lost.has(leaf) }
+}
+
 pub fn Book.of(descriptions: [Description]) -> Book {
+  claim if succeeds {
+    every description in descriptions { is_kept(description, result.gatherings) }
+  }
+
   var gatherings = Map<Text, Gathering>()
-  for description in descriptions {
+  for at, description in descriptions {
+    invariant every earlier in descriptions[..at] { is_kept(earlier, gatherings) }
+
     signature = description.signature
     if gatherings.has(signature) { fail ImpossibleBook.signed_twice(signature) }
     gatherings[signature] = Gathering.of(description) catch reason {
@@ -40,4 +53,63 @@ pub fn Book.leaf_counts(self) -> List<LeafCount> {
     lost: bundle.lost.size,
     surviving: bundle.leaves.count(leaf => not bundle.lost.has(leaf)),
   })
+}
+
+pub table Side | letter: Str {
+  front        | "r"  // recto
+  back         | "v"  // verso
+}
+
+pub data Page { signature: Text, leaf: Leaf, side: Side }
+
+pub fn Page.label(self) -> Text { @leaf.name(@signature) + @side.letter }
+
+pub spec fn Book.has_surviving(self, page: Page) -> Bool {
+  @gatherings.get(page.signature) is some(bundle) and bundle.survives(page.leaf)
+}
+
+// The pages that can still be scanned, in reading order.
+pub fn Book.pages(self) -> List<Page> {
+  // **One front and one back.** Each side of a surviving leaf is listed once, and nothing else is.
+  claim every page: Page {
+    result.count(listed => listed == page) == if @has_surviving(page) { 1 } else { 0 }
+  }
+
+  var pages = List<Page>()
+  for signature, bundle in @gatherings {
+    invariant every page: Page {
+      pages.count(listed => listed == page)
+        == if @has_surviving(page) and not _rest.has(page.signature) { 1 } else { 0 }
+    }
+
+    pages.append(pages_of(signature, bundle))
+  }
+
+  pages
+}
+
+fn pages_of(signature: Str, bundle: Gathering) -> List<Page> {
+  claim every page: Page {
+    result.count(listed => listed == page)
+      == if page.signature == signature and bundle.survives(page.leaf) { 1 } else { 0 }
+  }
+
+  var pages = List<Page>()
+  leaves = bundle.in_order()
+  for at, leaf in leaves {
+    invariant every page: Page {
+      pages.count(listed => listed == page)
+        == if page.signature == signature and not bundle.lost.has(page.leaf) {
+          leaves[..at].count(done => done == page.leaf)
+        } else {
+          0
+        }
+    }
+
+    if bundle.lost.has(leaf) { continue }
+    pages.push(Page { signature, leaf, side: :front })
+    pages.push(Page { signature, leaf, side: :back })
+  }
+
+  pages
 }

@@ -4,7 +4,9 @@
 //     run     = signature [ "-" signature ] "^" number [ "(" note { "," note } ")" ]
 //     note    = "-" leaf | signature number "+" [ "^" ] number
 //     leaf    = signature number [ "+" number ]
+//     label   = leaf ( "r" | "v" )
 import scan { Scanner }
+import ./book { Page, Side }
 import ./gathering { Description, Insertion, Leaf }
 import ./signatures { Signature }
 
@@ -23,6 +25,15 @@ pub fn read(text: Str) -> List<Description> {
       fail scanner.error("expected a space before the next gathering")
     }
   }
+}
+
+// Returns the page that a scan's label names, or none if it isn't written as a label.
+pub fn read_label(label: Str) -> Page? {
+  var scanner = scan.new(label)
+  signature = read_signature(edit scanner) catch _ { return none }
+  leaf = read_leaf(edit scanner) catch _ { return none }
+  side = try Side.all.first_where(choice => choice.letter == scanner.rest)
+  Page { signature: signature.text(), leaf, side }
 }
 
 fn read_run(edit scanner: Scanner) -> List<Description> {

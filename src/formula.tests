@@ -41,3 +41,13 @@ expect refusal(each("B-A^8", "A-A^8", "A-J^8", "A-c^8", "AB-C^8", "*-2*^8"))
 
 expect refusal(each("A^9223372036854775807", "A^99999999999999999999"))
   == "1:3 this number is too large"
+
+expect read_label("2A04+1v")
+  == Page { signature: "2A", leaf: Leaf { number: 4, extra: 1 }, side: :back }
+
+expect read_label(each("", "A1", "Ar", "1r", "A1R", "A1+0r", "A1rv", "A1 r", "A1r.tif")) is none
+
+test "a page's label reads back as that page" (number: Size, extra: Size, side: Side) {
+  page = Page { signature: each("A", "r", "12v", "pi", "**"), leaf: Leaf { number, extra }, side }
+  expect read_label(page.label()) == page
+}

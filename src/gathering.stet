@@ -41,7 +41,7 @@ pub type Gathering {
   claim every _, count in @inserted_after { count >= 0 }
 
 // The first leaf shares a sheet with the last, the second with the one before that, and so on.
-spec fn is_nested(partners: Map<Leaf, Leaf>, size: Size) -> Bool {
+pub spec fn is_nested(partners: Map<Leaf, Leaf>, size: Size) -> Bool {
   size == 1 or every number in 1..=size {
     partners.get(Leaf { number }) is some(partner)
       and partner.number == size + 1 - number
@@ -165,3 +165,7 @@ fn Gathering.lose(edit self, leaf: Leaf) {
 
 // All of the leaves, lost ones included, from the front of the gathering to its back.
 pub fn Gathering.in_order(self) -> List<Leaf> { @leaves.keys().sorted() }
+
+pub spec fn Gathering.survives(self, leaf: Leaf) -> Bool {
+  @leaves.has(leaf) and not @lost.has(leaf)
+}
