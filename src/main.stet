@@ -5,6 +5,7 @@ import system
 import ./book { Book }
 import ./counts
 import ./formula
+import ./scans { Scans }
 
 // **Counts first.** No result is printed until the two readers have agreed.
 claim before io.write_stdout(_) { counts.check returned _ }
@@ -13,9 +14,12 @@ claim before io.write_stdout(_) { counts.check returned _ }
 data Options { command: Command }
 
 type Command =
-  | count(formula: cli.File)  // count the leaves of each gathering
+  | count(formula: cli.File)                          // count the leaves of each gathering
+  | rescan(formula: cli.File, scans: cli.FileOrDash)  // list the pages to scan again
 
 Options is cli.Cli { command as "COMMAND" }
+
+const byte_order_mark = "\u{feff}"
 
 table Trouble  | exit_code: u8 {
   bad_input    | 2
@@ -29,7 +33,7 @@ fn bad_input(take message: Text) -> Failure { Failure { trouble: :bad_input, mes
 
 fn read_book(file: cli.File) -> Book {
   contents = io.read_text(file.path()) catch e { fail bad_input(e.unquoted()) }
-  text = contents.trim_prefix("\u{feff}")
+  text = contents.trim_prefix(byte_order_mark)
   descriptions = formula.read(text) catch e {
     fail bad_input("{file}:{e.line}:{e.column}: {e.message}")
   }
@@ -42,15 +46,31 @@ fn read_book(file: cli.File) -> Book {
   volume
 }
 
+// A label that isn't UTF-8 is just one more stray, and doesn't spoil the rest of the list.
+fn read_scans(file: cli.FileOrDash) -> Scans {
+  contents = io.reader_or_stdin(file.path()).read_all() catch e { fail bad_input(e.unquoted()) }
+  Scans.read(contents.utf8_lossy().trim_prefix(byte_order_mark))
+}
+
 fn print(text: Str) {
   io.write_stdout(text) catch e {
     fail Failure { trouble: :lost_output, message: "the output is incomplete: {e}" }
   }
 }
 
+fn rescan(volume: Book, scanned: Scans) -> u8 {
+  pages = scanned.rescans(volume)
+  print(scanned.request_list(pages))
+
+  strays = scanned.strays(volume)
+  for stray in strays { io.print_error("gatherings: {stray}") }
+  if pages.is_empty() and strays.is_empty() { 0 } else { 1 }
+}
+
 fn run(command: Command) -> u8 {
   match command {
     :count(file) => print(counts.report(read_book(file).leaf_counts()))
+    :rescan(file, labels) => return rescan(read_book(file), read_scans(labels))
   }
 
   0

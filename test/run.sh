@@ -15,5 +15,17 @@ echo 'A^2 B^4(-B3, B1+1)' > book
 exits_with 0 count book
 grep -Eq '^all +6 +1 +1 +6$' out
 
+printf '%s\n' A1r A1v A2r A2v B1r B1v B1+1r B1+1v B2r B2v B4r > scans
+exits_with 1 rescan book scans
+test "$(cat out)" = 'B4v  no scan'
+echo B4v >> scans
+exits_with 0 rescan book - < scans
+
+# The byte 377, in octal, is never in UTF-8.
+printf 'B\377r\n' >> scans
+exits_with 1 rescan book scans
+test ! -s out
+grep -q "line 13: .* isn't a label" err
+
 exits_with 2 count missing
 grep -q 'no such file' err
