@@ -4,6 +4,7 @@ import io
 import system
 import ./book { Book }
 import ./counts
+import ./drawing
 import ./formula
 import ./scans { Scans }
 
@@ -15,6 +16,7 @@ data Options { command: Command }
 
 type Command =
   | count(formula: cli.File)                          // count the leaves of each gathering
+  | draw(formula: cli.File, scans: cli.FileOrDash?)   // draw each gathering's sheets
   | rescan(formula: cli.File, scans: cli.FileOrDash)  // list the pages to scan again
 
 Options is cli.Cli { command as "COMMAND" }
@@ -70,6 +72,8 @@ fn rescan(volume: Book, scanned: Scans) -> u8 {
 fn run(command: Command) -> u8 {
   match command {
     :count(file) => print(counts.report(read_book(file).leaf_counts()))
+    :draw(file, labels) =>
+      print(drawing.draw(read_book(file), labels.map(list => read_scans(list))))
     :rescan(file, labels) => return rescan(read_book(file), read_scans(labels))
   }
 

@@ -110,3 +110,41 @@ test "rescan matches a plain model" (fates: [(Fate, Copies, Copies); 6]) with sc
     expect outcome.exit_code == if wanted.is_empty() and not has_stray { 0 } else { 1 }
   })
 }
+
+test "draw shows folds, single leaves and losses" with scenarios {
+  with_book("pi^1 A^6(-A2, A3+1, A4+^2, A0+1)", () => {
+    expect run_command("draw book") == CommandResult {
+      stdout: """
+        Gathering pi
+         ─── pi1  single
+
+        Gathering A
+         ───────── A0+1  single
+        ┌───────── A1    with A6
+        │ ┌······· A2    lost, was with A5
+        │ │ ┌───── A3    with A4
+        │ │ │  ─── A3+1  single
+        │ │ └───── A4    with A3
+        │ │ ┌───── A4+1  with A4+2
+        │ │ └───── A4+2  with A4+1
+        │ └─────── A5    with lost A2
+        └───────── A6    with A1
+
+        """,
+    }
+  })
+}
+
+test "draw matches each surviving leaf to its scans" with scenarios {
+  with_book("A^2(-A2, A1+1)", () => {
+    expect run_command("draw book -", input: "A1v\nA1r\nA1+1r\nA1+1r\nA2r\n") == CommandResult {
+      stdout: """
+        Gathering A
+        ┌───── A1    with lost A2       front: line 2                back: line 1
+        │  ─── A1+1  single             front: 2 scans (lines 3, 4)  back: no scan
+        └····· A2    lost, was with A1
+
+        """,
+    }
+  })
+}
