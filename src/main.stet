@@ -6,7 +6,9 @@ import ./book { Book }
 import ./counts
 import ./drawing
 import ./formula
+import ./gathering { Description }
 import ./scans { Scans }
+import ./tidy
 
 // **Counts first.** No result is printed until the two readers have agreed.
 claim before io.write_stdout(_) { counts.check returned _ }
@@ -18,6 +20,7 @@ type Command =
   | count(formula: cli.File)                          // count the leaves of each gathering
   | draw(formula: cli.File, scans: cli.FileOrDash?)   // draw each gathering's sheets
   | rescan(formula: cli.File, scans: cli.FileOrDash)  // list the pages to scan again
+  | tidy(formula: cli.File)                           // print the formula in its standard form
 
 Options is cli.Cli { command as "COMMAND" }
 
@@ -33,7 +36,13 @@ type Failure { trouble: Trouble, message: Text }
 
 fn bad_input(take message: Text) -> Failure { Failure { trouble: :bad_input, message } }
 
-fn read_book(file: cli.File) -> Book {
+fn disputed(file: cli.File, disagreement: counts.Disagreement) -> Failure {
+  Failure { trouble: :disagreement, message: "{file}: {disagreement.message}" }
+}
+
+data Reading { descriptions: List<Description>, volume: Book }
+
+fn read_formula(file: cli.File) -> Reading {
   contents = io.read_text(file.path()) catch e { fail bad_input(e.unquoted()) }
   text = contents.trim_prefix(byte_order_mark)
   descriptions = formula.read(text) catch e {
@@ -41,11 +50,8 @@ fn read_book(file: cli.File) -> Book {
   }
 
   volume = Book.of(descriptions) catch e { fail bad_input("{file}: {e.message()}") }
-  counts.check(volume, text) catch e {
-    fail Failure { trouble: :disagreement, message: "{file}: {e.message}" }
-  }
-
-  volume
+  counts.check(volume, text) catch e { fail disputed(file, e) }
+  Reading { descriptions, volume }
 }
 
 // A label that isn't UTF-8 is just one more stray, and doesn't spoil the rest of the list.
@@ -69,12 +75,19 @@ fn rescan(volume: Book, scanned: Scans) -> u8 {
   if pages.is_empty() and strays.is_empty() { 0 } else { 1 }
 }
 
+fn print_tidied(file: cli.File) {
+  reading = read_formula(file)
+  written = tidy.rewrite(reading.descriptions, reading.volume) catch e { fail disputed(file, e) }
+  print("{written}\n")
+}
+
 fn run(command: Command) -> u8 {
   match command {
-    :count(file) => print(counts.report(read_book(file).leaf_counts()))
+    :count(file) => print(counts.report(read_formula(file).volume.leaf_counts()))
     :draw(file, labels) =>
-      print(drawing.draw(read_book(file), labels.map(list => read_scans(list))))
-    :rescan(file, labels) => return rescan(read_book(file), read_scans(labels))
+      print(drawing.draw(read_formula(file).volume, labels.map(list => read_scans(list))))
+    :rescan(file, labels) => return rescan(read_formula(file).volume, read_scans(labels))
+    :tidy(file) => print_tidied(file)
   }
 
   0

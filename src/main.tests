@@ -148,3 +148,16 @@ test "draw matches each surviving leaf to its scans" with scenarios {
     }
   })
 }
+
+test "tidy joins runs and sorts notes" with scenarios {
+  with_book("H^8\nI^8 (-I7,I2+1,-I1)\nK^8(K8+^2) L^4", () => {
+    expect run_command("tidy book")
+      == CommandResult { stdout: "H-K^8(I2+1, -I1, -I7, K8+^2) L^4\n" }
+
+    OldReader.write_formula.answer_next("H^8")
+    expect run_command("tidy book") == CommandResult {
+      exit_code: 3,
+      stderr: "gatherings: book: the old module's formula isn't the same book: H^8\n",
+    }
+  })
+}
