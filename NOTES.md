@@ -21,3 +21,10 @@
 ## Other rules
 - Losing a leaf renames no other leaf, and its partner doesn't get a new one.
 - The order of the scans doesn't matter.
+- Leaves inserted after the same leaf are numbered in the order of their notes. So a note that's put
+  ahead of another in the same place renames that one's leaves, though their sheets stay joined.
+- An inserted leaf can't go inside an inserted sheet.
+- A leaf recorded as lost twice is refused, as a likely slip for another leaf.
+- Labels are case-sensitive. Blank lines, spaces around a label, and zeros before a leaf's number are
+  ignored, so `A01r` is `A1r`.
+- `draw` says nothing of stray labels, and exits with 0 even if scans are missing.
