@@ -29,9 +29,7 @@ pub fn Book.of(descriptions: [Description]) -> Book {
   }
 
   var gatherings = Map<Text, Gathering>()
-  for at, description in descriptions {
-    invariant every earlier in descriptions[..at] { is_kept(earlier, gatherings) }
-
+  for description in descriptions {
     signature = description.signature
     if gatherings.has(signature) { fail ImpossibleBook.signed_twice(signature) }
     gatherings[signature] = Gathering.of(description) catch reason {

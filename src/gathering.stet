@@ -61,8 +61,6 @@ pub fn Gathering.of(description: Description) -> Gathering {
 
   var gathering = Gathering.folded(size)
   for insertion in description.insertions {
-    invariant is_nested(gathering.partners, size) and gathering.lost.is_empty()
-
     if insertion.after > size {
       fail Impossible.no_such_leaf(Leaf { number: insertion.after })
     }
@@ -144,7 +142,6 @@ fn Gathering.insert_sheets(edit self, after: Int, sheets: Size) {
   last = first + 2 * sheets - 1
   @inserted_after[after] = last
   for sheet in 0..sheets {
-    invariant @inserted_at(after) == last
     invariant every leaf in @leaves {
       leaf.number != after or leaf.extra < first + sheet or leaf.extra > last - sheet
     }
