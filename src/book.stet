@@ -16,14 +16,21 @@ pub fn ImpossibleBook.message(self) -> Text {
   }
 }
 
-// The gathering is there, with its sheets nested, and just the leaves recorded as lost are lost.
+// The gathering is there, with just its leaves and its sheets nested, and just the leaves recorded
+// as lost are lost.
 spec fn is_kept(description: Description, gatherings: Map<Text, Gathering>) -> Bool {
   gatherings.get(description.signature) is some(bundle)
+    and (every leaf: Leaf { bundle.leaves.has(leaf) == description.gives(leaf) })
     and gathering.is_nested(bundle.partners, description.size)
     and every leaf: Leaf { bundle.lost.has(leaf) == description.lost.has(leaf) }
 }
 
 pub fn Book.of(descriptions: [Description]) -> Book {
+  // **Just its gatherings,** in the formula's order.
+  claim if succeeds {
+    result.gatherings.keys() == descriptions.map(description => description.signature)
+  }
+
   claim if succeeds {
     every description in descriptions { is_kept(description, result.gatherings) }
   }

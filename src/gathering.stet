@@ -49,7 +49,26 @@ pub spec fn is_nested(partners: Map<Leaf, Leaf>, size: Size) -> Bool {
   }
 }
 
+// How many leaves these notes put after an original one.
+pub spec fn added_after(insertions: [Insertion], number: Int) -> Int {
+  insertions.sum(note => if note.after == number { note.leaves } else { 0 })
+}
+
+// Whether the formula gives this leaf, either as an original or in a note. It may be lost.
+pub spec fn Description.gives(self, leaf: Leaf) -> Bool {
+  if leaf.extra == 0 {
+    1 <= leaf.number <= @size
+  } else {
+    1 <= leaf.extra <= added_after(@insertions, leaf.number)
+  }
+}
+
 pub fn Gathering.of(description: Description) -> Gathering {
+  // **Just its leaves.** None is left out, and none is made up.
+  claim if succeeds {
+    every leaf: Leaf { result.leaves.has(leaf) == description.gives(leaf) }
+  }
+
   // The original leaves pair up in the same way, whatever is inserted or lost.
   claim if succeeds { is_nested(result.partners, description.size) }
   claim if succeeds {
@@ -60,13 +79,26 @@ pub fn Gathering.of(description: Description) -> Gathering {
   if size != 1 and not is_foldable(size) { fail Impossible.unfoldable(size) }
 
   var gathering = Gathering.folded(size)
-  for insertion in description.insertions {
+  for at, insertion in description.insertions {
+    invariant every number: Int {
+      gathering.inserted_at(number) == added_after(description.insertions[..at], number)
+    }
+
+    invariant every leaf: Leaf {
+      gathering.leaves.has(leaf)
+        == if leaf.extra == 0 {
+          1 <= leaf.number <= size
+        } else {
+          1 <= leaf.extra <= gathering.inserted_at(leaf.number)
+        }
+    }
+
     if insertion.after > size {
       fail Impossible.no_such_leaf(Leaf { number: insertion.after })
     }
 
     if not insertion.is_folded {
-      for _ in 0..insertion.leaves { gathering.insert_single(insertion.after) }
+      gathering.insert_singles(insertion.after, insertion.leaves)
     } else if is_foldable(insertion.leaves) {
       gathering.insert_sheets(insertion.after, insertion.leaves / 2)
     } else {
@@ -91,6 +123,11 @@ fn is_foldable(leaves: Int) -> Bool { leaves > 0 and leaves % 2 == 0 }
 fn Gathering.folded(size: Size) -> Gathering {
   proved require size == 1 or is_foldable(size)
   claim is_nested(result.partners, size) and result.lost.is_empty()
+  claim every leaf: Leaf {
+    result.leaves.has(leaf) == (leaf.extra == 0 and 1 <= leaf.number <= size)
+  }
+
+  claim result.inserted_after.is_empty()
 
   var gathering = Gathering {}
   if size == 1 {
@@ -99,7 +136,11 @@ fn Gathering.folded(size: Size) -> Gathering {
   }
 
   for sheet in 0..size / 2 {
-    invariant every leaf in gathering.leaves { leaf.number <= sheet or leaf.number > size - sheet }
+    invariant every leaf: Leaf {
+      gathering.leaves.has(leaf)
+        == (leaf.extra == 0 and (1 <= leaf.number <= sheet or size - sheet < leaf.number <= size))
+    }
+
     invariant every number in 1..=size {
       if number <= sheet or number > size - sheet {
         gathering.partners.get(Leaf { number }) == Leaf { number: size + 1 - number }
@@ -125,6 +166,29 @@ fn Gathering.add_sheet(edit self, first: Leaf, second: Leaf) {
 
 fn Gathering.inserted_at(self, number: Int) -> Int { @inserted_after.get(number) else 0 }
 
+// `grown` is this gathering with `count` more leaves, behind any that already follow leaf `after`.
+spec fn Gathering.grows_to(self, grown: Gathering, after: Int, count: Int) -> Bool {
+  earlier = @inserted_at(after)
+  (every number: Int {
+    grown.inserted_at(number) == @inserted_at(number) + if number == after { count } else { 0 }
+  })
+    and every leaf: Leaf {
+      grown.leaves.has(leaf)
+        == (@leaves.has(leaf) or (leaf.number == after and earlier < leaf.extra <= earlier + count))
+    }
+}
+
+fn Gathering.insert_singles(edit self, after: Int, count: Size) {
+  claim (old self).grows_to(self, after, count)
+  claim identical(@partners, old @partners)
+
+  for done in 0..count {
+    invariant (old self).grows_to(self, after, done)
+
+    @insert_single(after)
+  }
+}
+
 fn Gathering.insert_single(edit self, after: Int) {
   // **Partners stay.** There's one new leaf, which has no partner, and no other leaf's changes.
   claim identical(@partners, old @partners)
@@ -136,14 +200,16 @@ fn Gathering.insert_single(edit self, after: Int) {
 }
 
 fn Gathering.insert_sheets(edit self, after: Int, sheets: Size) {
+  claim (old self).grows_to(self, after, 2 * sheets)
   claim every leaf in old @leaves { @partners.get(leaf) == (old @partners).get(leaf) }
 
   first = @inserted_at(after) + 1
   last = first + 2 * sheets - 1
   @inserted_after[after] = last
   for sheet in 0..sheets {
-    invariant every leaf in @leaves {
-      leaf.number != after or leaf.extra < first + sheet or leaf.extra > last - sheet
+    invariant every leaf: Leaf {
+      is_placed = first <= leaf.extra < first + sheet or last - sheet < leaf.extra <= last
+      @leaves.has(leaf) == ((old @leaves).has(leaf) or (leaf.number == after and is_placed))
     }
 
     invariant every leaf in old @leaves { @partners.get(leaf) == (old @partners).get(leaf) }
