@@ -25,7 +25,17 @@ spec fn is_kept(description: Description, gatherings: Map<Text, Gathering>) -> B
     and every leaf: Leaf { bundle.lost.has(leaf) == description.lost.has(leaf) }
 }
 
+pub spec fn is_possible(descriptions: [Description]) -> Bool {
+  every at, description in descriptions {
+    description.is_possible()
+      and every earlier in descriptions[..at] { earlier.signature != description.signature }
+  }
+}
+
 pub fn Book.of(descriptions: [Description]) -> Book {
+  // **Every possible book** is accepted, and no other.
+  claim succeeds == is_possible(descriptions)
+
   // **Just its gatherings,** in the formula's order.
   claim if succeeds {
     result.gatherings.keys() == descriptions.map(description => description.signature)

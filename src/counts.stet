@@ -13,6 +13,14 @@ pub fn check(book: Book, text: Str) {
     }
   }
 
+  // A book is refused only if the old reader refuses it, or counts it differently.
+  claim if fails {
+    OldReader.leaf_counts(text) failed _
+      or any OldReader.leaf_counts(given) returned answer {
+        given == text and answer != book.leaf_counts()
+      }
+  }
+
   theirs = OldReader.leaf_counts(text) catch e {
     fail Disagreement { message: "the old reader refuses this formula: {e.message}" }
   }

@@ -63,7 +63,18 @@ pub spec fn Description.gives(self, leaf: Leaf) -> Bool {
   }
 }
 
+// Sheets have two leaves each, and a note can only be about a leaf that's there.
+pub spec fn Description.is_possible(self) -> Bool {
+  (@size == 1 or (@size >= 2 and @size % 2 == 0))
+    and (every note in @insertions {
+      note.after <= @size and if note.is_folded { note.leaves >= 2 and note.leaves % 2 == 0 }
+    })
+    and every at, leaf in @lost { @gives(leaf) and not @lost[..at].has(leaf) }
+}
+
 pub fn Gathering.of(description: Description) -> Gathering {
+  claim succeeds == description.is_possible()
+
   // **Just its leaves.** None is left out, and none is made up.
   claim if succeeds {
     every leaf: Leaf { result.leaves.has(leaf) == description.gives(leaf) }
