@@ -16,11 +16,13 @@ pub fn ImpossibleBook.message(self) -> Text {
   }
 }
 
-// The gathering is there, with just its leaves and its sheets nested, and just the leaves recorded
-// as lost are lost.
+// The gathering is there, with just the leaves, the sheets and the losses that its formula gives.
 spec fn is_kept(description: Description, gatherings: Map<Text, Gathering>) -> Bool {
   gatherings.get(description.signature) is some(bundle)
     and (every leaf: Leaf { bundle.leaves.has(leaf) == description.gives(leaf) })
+    and (every leaf: Leaf, other: Leaf {
+      (bundle.partners.get(leaf) == other) == description.joins(leaf, other)
+    })
     and gathering.is_nested(bundle.partners, description.size)
     and every leaf: Leaf { bundle.lost.has(leaf) == description.lost.has(leaf) }
 }

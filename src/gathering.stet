@@ -63,6 +63,37 @@ pub spec fn Description.gives(self, leaf: Leaf) -> Bool {
   }
 }
 
+// The `extra` of the inserted leaf that shares this one's sheet, or none if there's no such leaf.
+// The leaves of a folded note pair up from the outside in.
+pub spec fn inserted_partner(insertions: [Insertion], number: Int, extra: Int) -> Int? {
+  claim if result is some(other) {
+    1 <= extra <= added_after(insertions, number) and 1 <= other <= added_after(insertions, number)
+  }
+
+  note = insertions.last() else return none
+  earlier = insertions[..insertions.size - 1]
+  first = added_after(earlier, number) + 1
+  last = first + note.leaves - 1
+  if note.after != number or not first <= extra <= last {
+    return inserted_partner(earlier, number, extra)
+  }
+
+  if note.is_folded { first + last - extra } else { none }
+}
+
+// Whether the formula puts these two leaves on one sheet.
+pub spec fn Description.joins(self, leaf: Leaf, other: Leaf) -> Bool {
+  if leaf.extra == 0 {
+    @size > 1
+      and 1 <= leaf.number <= @size
+      and other.extra == 0
+      and leaf.number + other.number == @size + 1
+  } else {
+    other.number == leaf.number
+      and inserted_partner(@insertions, leaf.number, leaf.extra) == other.extra
+  }
+}
+
 // Sheets have two leaves each, and a note can only be about a leaf that's there.
 pub spec fn Description.is_possible(self) -> Bool {
   (@size == 1 or (@size >= 2 and @size % 2 == 0))
@@ -78,6 +109,13 @@ pub fn Gathering.of(description: Description) -> Gathering {
   // **Just its leaves.** None is left out, and none is made up.
   claim if succeeds {
     every leaf: Leaf { result.leaves.has(leaf) == description.gives(leaf) }
+  }
+
+  // **Just its sheets.** No sheet is split, and no other leaves are joined.
+  claim if succeeds {
+    every leaf: Leaf, other: Leaf {
+      (result.partners.get(leaf) == other) == description.joins(leaf, other)
+    }
   }
 
   // The original leaves pair up in the same way, whatever is inserted or lost.
@@ -102,6 +140,13 @@ pub fn Gathering.of(description: Description) -> Gathering {
         } else {
           1 <= leaf.extra <= gathering.inserted_at(leaf.number)
         }
+    }
+
+    invariant every leaf: Leaf, other: Leaf {
+      (gathering.partners.get(leaf) == other)
+        == Description { ..description, insertions: description.insertions[..at] }.joins(
+          leaf, other,
+        )
     }
 
     if insertion.after > size {
@@ -139,6 +184,7 @@ fn Gathering.folded(size: Size) -> Gathering {
   }
 
   claim result.inserted_after.is_empty()
+  claim if size == 1 { result.partners.is_empty() }
 
   var gathering = Gathering {}
   if size == 1 {
@@ -213,6 +259,13 @@ fn Gathering.insert_single(edit self, after: Int) {
 fn Gathering.insert_sheets(edit self, after: Int, sheets: Size) {
   claim (old self).grows_to(self, after, 2 * sheets)
   claim every leaf in old @leaves { @partners.get(leaf) == (old @partners).get(leaf) }
+  claim every leaf in @leaves {
+    if not (old @leaves).has(leaf) {
+      @partners.get(leaf) is some(partner)
+        and partner.number == after
+        and leaf.extra + partner.extra == (old self).inserted_at(after) + 1 + @inserted_at(after)
+    }
+  }
 
   first = @inserted_at(after) + 1
   last = first + 2 * sheets - 1
@@ -224,6 +277,13 @@ fn Gathering.insert_sheets(edit self, after: Int, sheets: Size) {
     }
 
     invariant every leaf in old @leaves { @partners.get(leaf) == (old @partners).get(leaf) }
+    invariant every leaf in @leaves {
+      if not (old @leaves).has(leaf) {
+        @partners.get(leaf) is some(partner)
+          and partner.number == after
+          and leaf.extra + partner.extra == first + last
+      }
+    }
 
     @add_sheet(
       Leaf { number: after, extra: first + sheet },
