@@ -16,15 +16,16 @@ pub fn ImpossibleBook.message(self) -> Text {
   }
 }
 
-// The gathering is there, with just the leaves, the sheets and the losses that its formula gives.
-spec fn is_kept(description: Description, gatherings: Map<Text, Gathering>) -> Bool {
-  gatherings.get(description.signature) is some(bundle)
-    and (every leaf: Leaf { bundle.leaves.has(leaf) == description.gives(leaf) })
-    and (every leaf: Leaf, other: Leaf {
-      (bundle.partners.get(leaf) == other) == description.joins(leaf, other)
-    })
+// The gathering has just the leaves, the sheets and the losses that its formula gives.
+pub spec fn is_as_described(bundle: Gathering, description: Description) -> Bool {
+  (every leaf: Leaf { bundle.leaves.has(leaf) == description.gives(leaf) })
+    and (every leaf: Leaf { description.joins(leaf, bundle.partners.get(leaf)) })
     and gathering.is_nested(bundle.partners, description.size)
     and every leaf: Leaf { bundle.lost.has(leaf) == description.lost.has(leaf) }
+}
+
+spec fn is_kept(description: Description, gatherings: Map<Text, Gathering>) -> Bool {
+  gatherings.get(description.signature) is some(bundle) and is_as_described(bundle, description)
 }
 
 pub spec fn is_possible(descriptions: [Description]) -> Bool {

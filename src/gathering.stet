@@ -81,16 +81,14 @@ pub spec fn inserted_partner(insertions: [Insertion], number: Int, extra: Int) -
   if note.is_folded { first + last - extra } else { none }
 }
 
-// Whether the formula puts these two leaves on one sheet.
-pub spec fn Description.joins(self, leaf: Leaf, other: Leaf) -> Bool {
-  if leaf.extra == 0 {
-    @size > 1
-      and 1 <= leaf.number <= @size
-      and other.extra == 0
-      and leaf.number + other.number == @size + 1
-  } else {
-    other.number == leaf.number
-      and inserted_partner(@insertions, leaf.number, leaf.extra) == other.extra
+// Whether the formula gives the leaf this partner, or leaves it without one if that's none.
+pub spec fn Description.joins(self, leaf: Leaf, partner: Leaf?) -> Bool {
+  inserted = inserted_partner(@insertions, leaf.number, leaf.extra)
+  is_original_fold = leaf.extra == 0 and @size > 1 and @gives(leaf)
+  match partner {
+    none => not is_original_fold and inserted is none
+    some(other) if is_original_fold => other.extra == 0 and leaf.number + other.number == @size + 1
+    some(other) => other.number == leaf.number and inserted == other.extra
   }
 }
 
@@ -113,9 +111,7 @@ pub fn Gathering.of(description: Description) -> Gathering {
 
   // **Just its sheets.** No sheet is split, and no other leaves are joined.
   claim if succeeds {
-    every leaf: Leaf, other: Leaf {
-      (result.partners.get(leaf) == other) == description.joins(leaf, other)
-    }
+    every leaf: Leaf { description.joins(leaf, result.partners.get(leaf)) }
   }
 
   // The original leaves pair up in the same way, whatever is inserted or lost.
@@ -142,11 +138,9 @@ pub fn Gathering.of(description: Description) -> Gathering {
         }
     }
 
-    invariant every leaf: Leaf, other: Leaf {
-      (gathering.partners.get(leaf) == other)
-        == Description { ..description, insertions: description.insertions[..at] }.joins(
-          leaf, other,
-        )
+    invariant every leaf: Leaf {
+      so_far = Description { ..description, insertions: description.insertions[..at] }
+      so_far.joins(leaf, gathering.partners.get(leaf))
     }
 
     if insertion.after > size {

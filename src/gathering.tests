@@ -26,6 +26,14 @@ test "leaves inserted in one place are numbered in the order given" {
   expect described(2, insertions).sketch() == "0+1 0+2 1:2 1+1 1+2:1+5 1+3:1+4 1+4:1+3 1+5:1+2 2:1"
 }
 
+test "a single leaf on either side of an inserted sheet leaves it joined" {
+  single = Insertion { after: 2, leaves: 1 }
+  sheet = Insertion { after: 2, leaves: 2, is_folded: true }
+  expect described(4, [sheet]).sketch() == "1:4 2:3 2+1:2+2 2+2:2+1 3:2 4:1"
+  expect described(4, [sheet, single]).sketch() == "1:4 2:3 2+1:2+2 2+2:2+1 2+3 3:2 4:1"
+  expect described(4, [single, sheet]).sketch() == "1:4 2:3 2+1 2+2:2+3 2+3:2+2 3:2 4:1"
+}
+
 test "an impossible gathering is refused" {
   expect described(each(0, 3), []) fails :unfoldable(_)
   expect described(4, [Insertion { after: 1, leaves: 3, is_folded: true }]) fails :unfoldable(3)
