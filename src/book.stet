@@ -1,7 +1,9 @@
 // A book's gatherings, in the order that they're sewn.
 import ./gathering { Description, Gathering, Impossible, Leaf }
+import ./signatures { is_signature }
 
 pub type Book { pub readonly gatherings: Map<Text, Gathering> }
+  claim every signature, _ in @gatherings { is_signature(signature) }
 
 pub type ImpossibleBook = signed_twice(Text) | in_gathering(Text, Impossible)
 
@@ -28,6 +30,10 @@ spec fn is_kept(description: Description, gatherings: Map<Text, Gathering>) -> B
   gatherings.get(description.signature) is some(bundle) and is_as_described(bundle, description)
 }
 
+pub spec fn are_signed(descriptions: [Description]) -> Bool {
+  every description in descriptions { is_signature(description.signature) }
+}
+
 pub spec fn is_possible(descriptions: [Description]) -> Bool {
   every at, description in descriptions {
     description.is_possible()
@@ -36,6 +42,8 @@ pub spec fn is_possible(descriptions: [Description]) -> Bool {
 }
 
 pub fn Book.of(descriptions: [Description]) -> Book {
+  proved require are_signed(descriptions)
+
   // **Every possible book** is accepted, and no other.
   claim succeeds == is_possible(descriptions)
 

@@ -6,15 +6,17 @@
 //     leaf    = signature number [ "+" number ]
 //     label   = leaf ( "r" | "v" )
 import scan { Scanner }
-import ./book { Page, Side }
+import ./book { Page, Side, are_signed }
 import ./gathering { Description, Insertion, Leaf }
-import ./signatures { Signature }
+import ./signatures { Signature, is_signature }
 
 const digits = ascii_set("0123456789")
 const marks = ascii_set_where(c => c is 'A'..='Z' | 'a'..='z' | '*')
 const spaces = ascii_set(" \t\r\n")
 
 pub fn read(text: Str) -> List<Description> {
+  claim if succeeds { are_signed(result) }
+
   var scanner = scan.new(text), descriptions = List<Description>()
   scanner.skip_while(spaces)
   loop {
@@ -37,6 +39,8 @@ pub fn read_label(label: Str) -> Page? {
 }
 
 fn read_run(edit scanner: Scanner) -> List<Description> {
+  claim if succeeds { are_signed(result) }
+
   names = read_signatures(edit scanner)
   if not scanner.eat("^") { fail scanner.error("expected ^ and the number of leaves") }
   size = read_number(edit scanner)
@@ -64,6 +68,10 @@ fn eat_after_spaces(edit scanner: Scanner, symbol: Str) -> Bool {
 }
 
 fn read_signatures(edit scanner: Scanner) -> List<Text> {
+  claim if succeeds {
+    every name in result { is_signature(name) }
+  }
+
   start = scanner.offset()
   first = read_signature(edit scanner)
   if not scanner.eat("-") { return [first.text()] }
@@ -102,6 +110,8 @@ fn read_leaf(edit scanner: Scanner) -> Leaf {
 }
 
 fn read_signature(edit scanner: Scanner) -> Signature {
+  claim if succeeds { result.is_marked() }
+
   start = scanner.offset()
   var round: Size = 1
   if scanner.peek_byte() is some(first) and first.is_digit() {

@@ -1,6 +1,6 @@
 // Proves that inserting leaves changes no other leaf's partner, by comparing the books that a
 // formula gives with and without one note. Nothing here runs.
-import ./book { Book, is_as_described }
+import ./book { Book, are_signed, is_as_described }
 import ./gathering { Description, Gathering, Insertion, Leaf, added_after, inserted_partner }
 
 // A note that's added to a gathering, with the notes that are ahead of it and behind it.
@@ -44,6 +44,7 @@ pub proof fn inserting_keeps_partners(
   amendment: Amendment,
 ) {
   require at < plain.size, at < amended.size, amendment.turns(plain[at], amended[at])
+  require are_signed(plain), are_signed(amended)
 
   // **Partners stay,** wherever the note is put, and whether its leaves are single or folded.
   claim if Book.of(plain) returns before and Book.of(amended) returns after {

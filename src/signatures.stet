@@ -4,14 +4,33 @@
 // Printers signed their gatherings without J, U or W.
 const alphabets: List<Text> = ["ABCDEFGHIKLMNOPQRSTVXYZ", "abcdefghiklmnopqrstvxyz"]
 
+pub spec fn is_mark(byte: u8) -> Bool { byte is 'A'..='Z' | 'a'..='z' | '*' }
+
+// A signature ends in a letter or a star, which keeps it apart from the number of a leaf.
+pub spec fn is_signature(text: [u8]) -> Bool {
+  text.size > 0
+    and is_mark(text[text.size - 1])
+    and every byte in text { is_mark(byte) or '0' <= byte <= '9' }
+}
+
+pub spec fn Signature.is_marked(self) -> Bool {
+  @mark.size > 0 and every byte in @mark.bytes { is_mark(byte) }
+}
+
 pub data Signature { round: Size, mark: Text }
 
 pub fn Signature.text(self) -> Text {
+  claim if @is_marked() { is_signature(result) }
+
   if @round == 1 { @mark } else { "{@round}{@mark}" }
 }
 
 // Returns the signatures from `first` to `last`, or none unless `last` is later in one alphabet.
 pub fn run(first: Signature, last: Signature) -> List<Text>? {
+  claim if result is some(names) {
+    every name in names { is_signature(name) }
+  }
+
   alphabet = try alphabets.first_where(letters => letters.contains(first.mark))
   from = try first.position_in(alphabet)
   to = try last.position_in(alphabet)
