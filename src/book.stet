@@ -1,5 +1,6 @@
 // A book's gatherings, in the order that they're sewn.
 import ./gathering { Description, Gathering, Impossible, Leaf }
+import ./labels
 import ./signatures { is_signature }
 
 pub type Book { pub readonly gatherings: Map<Text, Gathering> }
@@ -88,7 +89,11 @@ pub table Side | letter: Str {
 
 pub data Page { signature: Text, leaf: Leaf, side: Side }
 
-pub fn Page.label(self) -> Text { @leaf.name(@signature) + @side.letter }
+pub fn Page.label(self) -> Text {
+  claim result == labels.spelling(self)
+
+  @leaf.name(@signature) + @side.letter
+}
 
 pub spec fn Book.has_surviving(self, page: Page) -> Bool {
   @gatherings.get(page.signature) is some(bundle) and bundle.survives(page.leaf)
