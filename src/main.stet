@@ -67,12 +67,12 @@ fn print(text: Str) {
 }
 
 fn rescan(volume: Book, scanned: Scans) -> u8 {
-  pages = scanned.rescans(volume)
-  print(scanned.request_list(pages))
+  requests = scanned.request_list(volume)
+  print(requests)
 
   strays = scanned.strays(volume)
   for stray in strays { io.print_error("gatherings: {stray}") }
-  if pages.is_empty() and strays.is_empty() { 0 } else { 1 }
+  if requests.is_empty() and strays.is_empty() { 0 } else { 1 }
 }
 
 fn print_tidied(file: cli.File) {

@@ -88,6 +88,16 @@ test "rescan asks for missing and doubled pages, and warns of strays" with scena
   })
 }
 
+test "labels that differ only in where a number ends are told apart" with scenarios {
+  with_book("A^12(A1+1, -A11) 2A^1(-2A1) Ar^1", () => {
+    scanned = [1, 2, 3, 4, 5, 6, 7, 8, 9, 10, 12].map(leaf => "A{leaf}r\nA{leaf}v\n").join("")
+    expect run_command("rescan book -", input: scanned) == CommandResult {
+      exit_code: 1,
+      stdout: "A1+1r  no scan\nA1+1v  no scan\nAr1r   no scan\nAr1v   no scan\n",
+    }
+  })
+}
+
 type Fate = lost | kept
 type Copies = Int where 0 <= it <= 2
 

@@ -1,8 +1,9 @@
 // Matches a list of scan labels to a book's pages.
 import printf
-import unicode
 import ./book { Book, Page }
 import ./formula
+import ./labels { spelling }
+import ./signatures { is_signature }
 
 // `page` is none if the label can't be read.
 pub data Scan { line: Int, label: Text, page: Page? }
@@ -42,6 +43,8 @@ fn Scans.lines_of(self, page: Page) -> List<Int> {
 
 // Says how a page was scanned, as in "no scan" or "line 7".
 pub fn Scans.status(self, page: Page) -> Text {
+  claim not result.has('\n')
+
   match @lines_of(page) {
     [] => "no scan"
     [line] => "line {line}"
@@ -71,8 +74,81 @@ pub fn Scans.rescans(self, volume: Book) -> List<Page> {
   volume.pages().filter(page => @lines_of(page).size != 1)
 }
 
-pub fn Scans.request_list(self, pages: [Page]) -> Text {
-  unicode.format_table(pages.map(page => [page.label(), @status(page)]), [])
+// The first word of each line. The last is empty, if the text ends with a line break.
+spec fn first_words(text: [u8]) -> [[u8]] { text.parts('\n').map(line => line.cut(' ').0) }
+
+// Whether a line of the list begins with the page's label.
+pub spec fn asks_for(list: [u8], page: Page) -> Bool { first_words(list).has(spelling(page)) }
+
+// A line for each page to scan again, with its label and then its status.
+pub fn Scans.request_list(self, volume: Book) -> Text {
+  claim first_words(result) == @rescans(volume).map(page => spelling(page)) + [[]]
+
+  // **Never a lost leaf's label,** not even as the label of some other page.
+  claim every page: Page {
+    if volume.gatherings.get(page.signature) is some(bundle) and bundle.lost.has(page.leaf) {
+      not asks_for(result, page)
+    }
+  }
+
+  claim every page: Page {
+    if is_signature(page.signature) {
+      asks_for(result, page)
+        == (volume.has_surviving(page) and @listed.count(scan => scan.page == page) != 1)
+    }
+  }
+
+  pages = @rescans(volume)
+  list = @lines_for(pages)
+  prove every page: Page {
+    if is_signature(page.signature) { asks_for(list, page) == pages.has(page) }
+  } by {
+    prove every other in pages {
+      if spelling(other) == spelling(page) { other == page }
+    } by {
+      labels.names_one_page(page, other)
+    }
+  }
+
+  list
+}
+
+fn Scans.lines_for(self, pages: [Page]) -> Text {
+  proved require every page in pages { is_signature(page.signature) }
+  claim first_words(result) == pages.map(page => spelling(page)) + [[]]
+
+  width = pages.map(page => page.label().size).max() else 0
+  var list = ""
+  for at, page in pages {
+    invariant first_words(list) == pages[..at].map(done => spelling(done)) + [[]]
+    invariant list.is_empty() or list[list.size - 1] == '\n'
+
+    label = page.label()
+    line = "{label}{" ".repeat(width - label.size)}  {@status(page)}"
+    prove not label.has(' ') and not label.has('\n')
+    prove not line.has('\n')
+    prove line.cut(' ').0 == label
+    proof one_more_line(list, line)
+    list.add("{line}\n")
+  }
+
+  list
+}
+
+proof fn one_more_line(text: [u8], line: [u8]) {
+  require text.is_empty() or text[text.size - 1] == '\n'
+  require not line.has('\n')
+
+  spec words = first_words(text)
+  claim first_words(text + line + ['\n']) == words[..words.size - 1] + [line.cut(' ').0, []]
+
+  parts_join(text + line, '\n', [])
+  if not text.is_empty() {
+    parts_join(text[..text.size - 1], '\n', [])
+    parts_join(text[..text.size - 1], '\n', line)
+  } else {
+    parts_one(line, '\n')
+  }
 }
 
 // Describes each scan that matches no surviving page.
