@@ -13,6 +13,35 @@ import ./tidy
 // **Counts first.** No result is printed until the two readers have agreed.
 claim before io.write_stdout(_) { counts.check returned _ }
 
+// The two readers are given the same formula, which is the one in the file.
+claim before counts.check(volume, text) {
+  identical(volume, Book.of(formula.read(text)))
+    and any io.read_text(_, _) returned contents { text == contents.trim_prefix(byte_order_mark) }
+}
+
+// **The same book.** All that's printed was made from the book that they agreed on.
+claim before io.write_stdout(output) {
+  any counts.check(checked, _) returned _ { is_made_from(checked, output) }
+}
+
+claim before Scans.strays(_, volume) {
+  any counts.check(checked, _) returned _ { identical(checked, volume) }
+}
+
+// There's no other way to print a result. The cli functions print --help.
+claim never uses Stdout except [io.write_stdout, cli.read, cli.report]
+
+spec fn is_made_from(checked: Book, output: [u8]) -> Bool {
+  (any counts.report(rows) returned made { rows == checked.leaf_counts() and output == made })
+    or (any drawing.draw(volume, _) returned made { identical(volume, checked) and output == made })
+    or (any Scans.request_list(_, volume) returned made {
+      identical(volume, checked) and output == made
+    })
+    or any tidy.rewrite(_, volume) returned made {
+      identical(volume, checked) and output == made + "\n"
+    }
+}
+
 // Reads the formula for a book's gatherings, such as: A-C^8 D^4(-D3, D2+1)
 data Options { command: Command }
 

@@ -1,6 +1,7 @@
 // These tests run the real main on a simulated machine.
 import sim
-import server/scenarios { CommandResult, run_command, start_command }
+import server/scenarios { CommandResult, run_command, start_command, write_file }
+import ./book { LeafCount }
 import ./old_reader { OldReader }
 
 // Runs a test's commands with this formula in the file "book".
@@ -37,10 +38,16 @@ test "a wrong formula is refused" with scenarios {
   })
 }
 
+// With these labels, rescan would have both a page and a stray to report.
+fn run_each_command() -> CommandResult {
+  write_file("scans", "A1r\nB1r\n")
+  run_command(each("count book", "draw book", "draw book scans", "rescan book scans", "tidy book"))
+}
+
 test "nothing is reported when the readers disagree" with scenarios {
   with_book("A^2", () => {
     OldReader.leaf_counts.answer_next([])
-    expect run_command("count book") == CommandResult {
+    expect run_each_command() == CommandResult {
       exit_code: 3,
       stderr: "gatherings: book: the old reader counts no more gatherings, "
         + "but the new one counts A as 2 + 0 inserted - 0 lost = 2\n",
@@ -48,9 +55,37 @@ test "nothing is reported when the readers disagree" with scenarios {
   })
 }
 
+test "nothing is reported when the readers differ in just one thing" with scenarios {
+  ours = LeafCount { signature: "A", original: 2, inserted: 0, lost: 0, surviving: 2 }
+  (theirs, words) = each(
+    (LeafCount { ..ours, signature: "B" }, "B as 2 + 0 inserted - 0 lost = 2"),
+    (LeafCount { ..ours, original: 4 }, "A as 4 + 0 inserted - 0 lost = 2"),
+    (LeafCount { ..ours, inserted: 1 }, "A as 2 + 1 inserted - 0 lost = 2"),
+    (LeafCount { ..ours, lost: 1 }, "A as 2 + 0 inserted - 1 lost = 2"),
+    (LeafCount { ..ours, surviving: 1 }, "A as 2 + 0 inserted - 0 lost = 1"),
+  )
+  with_book("A^2", () => {
+    OldReader.leaf_counts.answer_next([theirs])
+    expect run_each_command() == CommandResult {
+      exit_code: 3,
+      stderr: "gatherings: book: the old reader counts {words}, "
+        + "but the new one counts A as 2 + 0 inserted - 0 lost = 2\n",
+    }
+  })
+}
+
+test "nothing is reported when only the old reader refuses the formula" with scenarios {
+  // Python won't convert so many digits.
+  with_book("A^{"0".repeat(5000)}2", () => {
+    outcome = run_each_command()
+    expect (outcome.exit_code, outcome.stdout, outcome.stderr.lines().size) == (3, "", 1)
+    expect outcome.stderr.starts_with("gatherings: book: the old reader refuses this formula: ")
+  })
+}
+
 test "a missing file is named" with scenarios {
   with_book("A^2", () => {
-    expect run_command("count x")
+    expect run_command(each("count x", "draw book x", "rescan book x"))
       == CommandResult { exit_code: 2, stderr: "gatherings: x: no such file or folder\n" }
   })
 }

@@ -7,6 +7,10 @@ import ./gathering { Description }
 import ./old_reader { OldReader }
 
 pub fn rewrite(descriptions: [Description], volume: Book) -> Text {
+  claim if succeeds {
+    Book.of(formula.read(result)).gatherings.entry_list() == volume.gatherings.entry_list()
+  }
+
   written = OldReader.write_formula(descriptions)
   if not describes(written, volume) {
     fail Disagreement { message: "the old module's formula isn't the same book: {written}" }
