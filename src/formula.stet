@@ -31,6 +31,8 @@ pub fn read(text: Str) -> List<Description> {
 
 // Returns the page that a scan's label names, or none if it isn't written as a label.
 pub fn read_label(label: Str) -> Page? {
+  claim if label.is_empty() { result is none }
+
   var scanner = scan.new(label)
   signature = read_signature(edit scanner) catch _ { return none }
   leaf = read_leaf(edit scanner) catch _ { return none }

@@ -51,3 +51,28 @@ test "a page's label reads back as that page" (number: Size, extra: Size, side: 
   page = Page { signature: each("A", "r", "12v", "pi", "**"), leaf: Leaf { number, extra }, side }
   expect read_label(page.label()) == page
 }
+
+// Drops each zero that's in front of a leaf's number, or of an inserted leaf's.
+fn without_padding(label: Str) -> Text {
+  var kept = ""
+  for at, byte in label.bytes {
+    starts_number = kept.bytes.last() is some(previous) and not previous.is_digit()
+    has_more_digits = label.get(at + 1) is some(next) and next.is_digit()
+    if not (byte == '0' and starts_number and has_more_digits) { kept.add(label[at..at + 1]) }
+  }
+
+  kept
+}
+
+// A misread label would stand in for a page that has no scan, which then wouldn't be requested.
+test "a label that's one edit away is never taken for another page" {
+  sample = each("A1r", "2B10+2v", "12rv01+010r", "*0+1v")
+  for at in 0..=sample.size {
+    for replaced in 0..=min(1, sample.size - at) {
+      for added in "0129AaRrv*-+^._ \u{663}".char_list().map(c => "{c}") + [""] {
+        label = sample[..at] + added + sample[at + replaced..]
+        if read_label(label) is some(page) { expect page.label() == without_padding(label) }
+      }
+    }
+  }
+}

@@ -19,8 +19,19 @@ spec fn line_count(lines: Map<Page, List<Int>>, page: Page) -> Int {
 
 // Reads one label from each line that isn't blank.
 pub fn Scans.read(text: Str) -> Scans {
+  // No line is skipped or counted twice, and no scan is made up.
+  claim every page: Page {
+    result.listed.count(scan => scan.page == page)
+      == text.lines().count(line => formula.read_label(line.trim()) == page)
+  }
+
   var scans = Scans {}
   for index, line in text.lines() {
+    invariant every page: Page {
+      scans.listed.count(scan => scan.page == page)
+        == text.lines()[..index].count(done => formula.read_label(done.trim()) == page)
+    }
+
     label = line.trim()
     if label.is_empty() { continue }
     scans.add(Scan { line: index + 1, label, page: formula.read_label(label) })
