@@ -90,6 +90,13 @@ test "a missing file is named" with scenarios {
   })
 }
 
+test "a wrong command line is refused" with scenarios {
+  with_book("A^2", () => {
+    outcome = run_command(each("weigh book", "count", "rescan book"))
+    expect (outcome.exit_code, outcome.stdout) == (2, "")
+  })
+}
+
 test "output that's lost isn't a success" with scenarios {
   with_book("A^2", () => {
     process = start_command("count book")
