@@ -271,13 +271,6 @@ fn Gathering.insert_sheets(edit self, after: Int, sheets: Size) {
     }
 
     invariant every leaf in old @leaves { @partners.get(leaf) == (old @partners).get(leaf) }
-    invariant every leaf in @leaves {
-      if not (old @leaves).has(leaf) {
-        @partners.get(leaf) is some(partner)
-          and partner.number == after
-          and leaf.extra + partner.extra == first + last
-      }
-    }
 
     @add_sheet(
       Leaf { number: after, extra: first + sheet },

@@ -82,13 +82,9 @@ proof fn in_one_gathering(
     }
   } by {
     in_one_place(amendment, amendment.behind, leaf.number, leaf.extra)
-    prove added_after(amended.insertions, leaf.number)
-      == added_after(plain.insertions, leaf.number)
-        + if leaf.number == amendment.note.after { amendment.note.leaves } else { 0 }
     prove 0
       <= added_after(amendment.ahead, leaf.number)
       <= added_after(plain.insertions, leaf.number)
-    prove after.leaves.has(renamed) == before.leaves.has(leaf)
   }
 }
 

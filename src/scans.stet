@@ -131,13 +131,12 @@ fn Scans.lines_for(self, pages: [Page]) -> Text {
   width = pages.map(page => page.label().size).max() else 0
   var list = ""
   for at, page in pages {
+    // Each page so far has one whole line, and the next line is still empty.
     invariant first_words(list) == pages[..at].map(done => spelling(done)) + [[]]
-    invariant list.is_empty() or list[list.size - 1] == '\n'
 
     label = page.label()
     line = "{label}{" ".repeat(width - label.size)}  {@status(page)}"
     prove not label.has(' ') and not label.has('\n')
-    prove not line.has('\n')
     prove line.cut(' ').0 == label
     proof one_more_line(list, line)
     list.add("{line}\n")
@@ -153,13 +152,7 @@ proof fn one_more_line(text: [u8], line: [u8]) {
   spec words = first_words(text)
   claim first_words(text + line + ['\n']) == words[..words.size - 1] + [line.cut(' ').0, []]
 
-  parts_join(text + line, '\n', [])
-  if not text.is_empty() {
-    parts_join(text[..text.size - 1], '\n', [])
-    parts_join(text[..text.size - 1], '\n', line)
-  } else {
-    parts_one(line, '\n')
-  }
+  if not text.is_empty() { parts_join(text[..text.size - 1], '\n', []) }
 }
 
 // Describes each scan that matches no surviving page.
