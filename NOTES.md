@@ -17,6 +17,9 @@
 4. Inserting a single leaf never changes which other leaves are partners.
 5. A surviving page that has no scan is always requested.
 6. Nothing is reported about a book whose leaves the two readers count differently.
+7. A book has just the gatherings and leaves that its formula gives, in the formula's order.
+8. A possible book is refused only if the two readers disagree about it.
+9. No two pages have the same label.
 
 ## Other rules
 - Losing a leaf renames no other leaf, and its partner doesn't get a new one.

@@ -78,18 +78,39 @@ on a lost leaf. `rescan` names strays on standard error.
 
 ## What's proved
 
-These hold for every book, once its formula and labels have been read:
+**The book.** These start from the sizes and notes that were read from a formula, and hold whatever
+those are. Reading them is only tested.
 
-- Each surviving leaf has exactly one front and one back in the list of pages, which has nothing else.
+- Every possible book is accepted by the new reader, memory allowing. It's impossible if two
+  gatherings have one signature, sheets can't make a size, a note is about a leaf that isn't there,
+  or a leaf is lost twice. Then it's always refused.
+- The book has just the formula's gatherings, in its order. Each has just the leaves that the formula
+  gives, and just those recorded as lost are lost.
 - A leaf has at most one partner, and is that partner's partner. The first original leaf of a folded
-  gathering is joined to the last, and so on inward, whatever is inserted or lost.
-- Inserting a single leaf changes no other leaf's partner.
-- A leaf recorded as lost is never requested. A surviving page is requested just when it has no
-  scan, or several.
+  gathering is joined to the last, and so on inward, whatever is inserted or lost. The leaves of each
+  folded note pair up in the same way, and no other leaves are joined.
+- Adding a note that inserts leaves, single or folded, changes no other leaf's partner. That includes
+  the leaves of inserted sheets, though the note may renumber those that come after it.
+- Each surviving leaf has exactly one front and one back in the list of pages, which has nothing else.
 
-**Checked on every run:** the two readers agree on each gathering's counts before a result is
-printed, and what `tidy` prints reads back as the same book.
+**The rescans.** These start from the page that each line of the scans was read as, and end at the
+text of the list. Reading a label is only tested, and so is that `rescan` goes on to print that text.
 
-**Only tested:** reading formulas and labels, which formulas are refused, that a gathering has just
-the leaves that its formula gives, how inserted sheets nest, the order of pages, the drawing and all
-other printing, and the Python module. On a book of 184,000 leaves, each command takes under a second.
+- No two pages have the same label, so a surviving page's label is never a lost page's too.
+- Each line of the list begins with the label of a surviving page, and never with a lost leaf's.
+- A surviving page's label is on the list just when the page has no scan, or several. Each line of
+  the scans counts once, for the page that it was read as.
+
+**The two readers.** Their counts are compared on every run, since nothing is proved of the Python
+module. It's proved that no command gets around that comparison:
+
+- A result is printed, or stray labels are listed, only after the readers have agreed on the text of
+  a file that was read. The result is made from the book that this text gives, and from no other.
+- The comparison fails only if the old reader refuses the formula or counts differently.
+
+**Also checked on every run:** what `tidy` prints reads back as the same book.
+
+**Only tested:** reading formulas and labels, which texts aren't formulas, counting a book's leaves,
+that each command opens the files it was given, the order of pages, what a line of the list says
+after its label, the drawing, the table of counts, the messages, the exit codes and the Python
+module. On a book of 184,000 leaves, each command takes under a second.
