@@ -112,6 +112,14 @@ test "a complete set of scans, in any order, needs nothing more" with scenarios 
   })
 }
 
+test "spaces of any kind around a label are ignored" with scenarios {
+  space = each(" ", "\t", "\u{b}", "\u{a0}", "\u{2009}", "\u{202f}", "\u{3000}")
+  with_book("A^1", () => {
+    expect run_command("rescan book -", input: "A1r{space}\n{space}\n{space}A1v\n")
+      == CommandResult {}
+  })
+}
+
 test "rescan asks for missing and doubled pages, and warns of strays" with scenarios {
   with_book("A^4(-A3)", () => {
     input = "A1r\nA1v\n\nA2r\nA2r\nA3r\nA3r\nA4r\nA5r\na4v\nspine\u{1b}\n"
