@@ -1,5 +1,6 @@
 // Matches a list of scan labels to a book's pages.
 import printf
+import unicode
 import ./book { Book, Page }
 import ./formula
 import ./labels { spelling }
@@ -22,17 +23,17 @@ pub fn Scans.read(text: Str) -> Scans {
   // No line is skipped or counted twice, and no scan is made up.
   claim every page: Page {
     result.listed.count(scan => scan.page == page)
-      == text.lines().count(line => formula.read_label(line.trim()) == page)
+      == text.lines().count(line => formula.read_label(unicode.trim(line)) == page)
   }
 
   var scans = Scans {}
   for index, line in text.lines() {
     invariant every page: Page {
       scans.listed.count(scan => scan.page == page)
-        == text.lines()[..index].count(done => formula.read_label(done.trim()) == page)
+        == text.lines()[..index].count(done => formula.read_label(unicode.trim(done)) == page)
     }
 
-    label = line.trim()
+    label = unicode.trim(line)
     if label.is_empty() { continue }
     scans.add(Scan { line: index + 1, label, page: formula.read_label(label) })
   }
