@@ -120,6 +120,13 @@ test "spaces of any kind around a label are ignored" with scenarios {
   })
 }
 
+test "two lists that each begin with a byte-order mark can be joined" with scenarios {
+  with_book("A^2", () => {
+    expect run_command("rescan book -", input: "\u{feff}A1r\r\nA1v\r\n\u{feff}A2r\r\nA2v\r\n")
+      == CommandResult {}
+  })
+}
+
 test "rescan asks for missing and doubled pages, and warns of strays" with scenarios {
   with_book("A^4(-A3)", () => {
     input = "A1r\nA1v\n\nA2r\nA2r\nA3r\nA3r\nA4r\nA5r\na4v\nspine\u{1b}\n"
