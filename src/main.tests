@@ -178,6 +178,43 @@ test "rescan matches a plain model" (fates: [(Fate, Copies, Copies); 6]) with sc
   })
 }
 
+// In the book A^2(-A2), the last three are strays.
+table Entry | written: Str {
+  front     | "A1r"
+  back      | "A1v"
+  blank     | ""
+  lost      | "A2r"
+  elsewhere | "B1r"
+  no_label  | "spine"
+}
+
+table Padding | written: Str {
+  bare        | ""
+  ascii       | " \t"
+  no_break    | "\u{a0}"
+  wide        | "\u{3000}"
+}
+
+data SavedList { has_mark: Bool, has_cr: Bool, lines: List<(Padding, Entry, Padding)> }
+
+test "how lists were saved and joined makes no difference" (lists: [SavedList; 3]) with scenarios {
+  var joined = "", plain = ""
+  for list in lists {
+    if list.has_mark { joined.add(byte_order_mark) }
+    for (ahead, entry, behind) in list.lines {
+      joined.add("{ahead.written}{entry.written}{behind.written}")
+      joined.add(if list.has_cr { "\r\n" } else { "\n" })
+      plain.add("{entry.written}\n")
+    }
+  }
+
+  with_book("A^2(-A2)", () => {
+    for command in ["rescan book -", "draw book -"] {
+      expect run_command(command, input: joined) == run_command(command, input: plain)
+    }
+  })
+}
+
 test "draw shows folds, single leaves and losses" with scenarios {
   with_book("pi^1 A^6(-A2, A3+1, A4+^2, A0+1)", () => {
     expect run_command("draw book") == CommandResult {
