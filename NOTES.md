@@ -28,6 +28,7 @@
   ahead of another in the same place renames that one's leaves, though their sheets stay joined.
 - An inserted leaf can't go inside an inserted sheet.
 - A leaf recorded as lost twice is refused, as a likely slip for another leaf.
-- Labels are case-sensitive. Blank lines, spaces around a label, and zeros before a leaf's number are
-  ignored, so `A01r` is `A1r`.
+- Labels are case-sensitive. Blank lines, spaces of any kind around a label, and zeros before a
+  leaf's number are ignored, so `A01r` is `A1r`.
+- Byte-order marks are ignored anywhere in the scans, so lists can be joined with `cat`.
 - `draw` says nothing of stray labels, and exits with 0 even if scans are missing.

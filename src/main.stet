@@ -83,10 +83,11 @@ fn read_formula(file: cli.File) -> Reading {
   Reading { descriptions, volume }
 }
 
-// A label that isn't UTF-8 is just one more stray, and doesn't spoil the rest of the list.
+// A label that isn't UTF-8 is just one more stray, and doesn't spoil the rest of the list. Lists
+// may have been joined by `cat`, and then each can begin with a byte-order mark.
 fn read_scans(file: cli.FileOrDash) -> Scans {
   contents = io.reader_or_stdin(file.path()).read_all() catch e { fail bad_input(e.unquoted()) }
-  Scans.read(contents.utf8_lossy().trim_prefix(byte_order_mark))
+  Scans.read(contents.utf8_lossy().replace(byte_order_mark, ""))
 }
 
 fn print(text: Str) {
