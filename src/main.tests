@@ -253,6 +253,19 @@ test "draw matches each surviving leaf to its scans" with scenarios {
   })
 }
 
+test "draw warns when it can't read the scans" with scenarios {
+  with_book("A^1", () => {
+    expect run_command("draw book -", input: "A1r.tif\nA1v.tif\n") == CommandResult {
+      stdout: "Gathering A\n ─── A1  single  front: no scan  back: no scan\n",
+      stderr: """
+        gatherings: line 1: A1r.tif isn't a label, such as A1r or A1+1v
+        gatherings: line 2: A1v.tif isn't a label, such as A1r or A1+1v
+
+        """,
+    }
+  })
+}
+
 test "tidy joins runs and sorts notes" with scenarios {
   with_book("H^8\nI^8 (-I7,I2+1,-I1)\nK^8(K8+^2) L^4", () => {
     expect run_command("tidy book")
