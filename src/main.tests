@@ -215,6 +215,21 @@ test "how lists were saved and joined makes no difference" (lists: [SavedList; 3
   })
 }
 
+test "each command that reads scans names just the strays" (entries: List<Entry>) with scenarios {
+  var strays = List<Text>()
+  for at, entry in entries {
+    if entry is :lost | :elsewhere | :no_label { strays.push("line {at + 1}: {entry.written}") }
+  }
+
+  with_book("A^2(-A2)", () => {
+    for command in ["rescan book -", "draw book -"] {
+      outcome = run_command(command, input: entries.map(entry => entry.written).join("\n"))
+      named = outcome.stderr.lines().map(line => "{line.cut_text(" is").0}")
+      expect named == strays.map(stray => "gatherings: {stray}")
+    }
+  })
+}
+
 test "draw shows folds, single leaves and losses" with scenarios {
   with_book("pi^1 A^6(-A2, A3+1, A4+^2, A0+1)", () => {
     expect run_command("draw book") == CommandResult {
