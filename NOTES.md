@@ -31,4 +31,4 @@
 - Labels are case-sensitive. Blank lines, spaces of any kind around a label, and zeros before a
   leaf's number are ignored, so `A01r` is `A1r`.
 - Byte-order marks are ignored anywhere in the scans, so lists can be joined with `cat`.
-- `draw` says nothing of stray labels, and exits with 0 even if scans are missing.
+- `draw` exits with 0 even if scans are missing or stray.

@@ -74,7 +74,7 @@ the second round on. No two gatherings may have the same one.
 The list has one label on each line, and `-` reads it from standard input. A label is a leaf's name
 with `r` for its front or `v` for its back, as in `B2v` or `B1+1r`. A surviving page needs
 rescanning unless it has exactly one scan. A *stray* label can't be read, isn't in the book, or is
-on a lost leaf. `rescan` names strays on standard error.
+on a lost leaf. `draw` and `rescan` name strays on standard error.
 
 ## What's proved
 

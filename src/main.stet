@@ -96,12 +96,21 @@ fn print(text: Str) {
   }
 }
 
+fn warn(messages: [Text]) {
+  for message in messages { io.print_error("gatherings: {message}") }
+}
+
+fn print_drawing(volume: Book, scanned: Scans?) {
+  print(drawing.draw(volume, scanned))
+  if scanned is some(known) { warn(known.strays(volume)) }
+}
+
 fn rescan(volume: Book, scanned: Scans) -> u8 {
   requests = scanned.request_list(volume)
   print(requests)
 
   strays = scanned.strays(volume)
-  for stray in strays { io.print_error("gatherings: {stray}") }
+  warn(strays)
   if requests.is_empty() and strays.is_empty() { 0 } else { 1 }
 }
 
@@ -115,7 +124,7 @@ fn run(command: Command) -> u8 {
   match command {
     :count(file) => print(counts.report(read_formula(file).volume.leaf_counts()))
     :draw(file, labels) =>
-      print(drawing.draw(read_formula(file).volume, labels.map(list => read_scans(list))))
+      print_drawing(read_formula(file).volume, labels.map(list => read_scans(list)))
     :rescan(file, labels) => return rescan(read_formula(file).volume, read_scans(labels))
     :tidy(file) => print_tidied(file)
   }

@@ -264,6 +264,7 @@ test "draw matches each surviving leaf to its scans" with scenarios {
         └····· A2    lost, was with A1
 
         """,
+      stderr: "gatherings: line 5: A2r is on a leaf recorded as lost\n",
     }
   })
 }
