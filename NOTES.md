@@ -3,12 +3,24 @@
 ## Open questions
 - **Is this the library's shorthand?** SPEC.md calls it private and gives no sample. The one in
   README.md is modeled on printed bibliographies, and has yet to meet a real catalog.
+- **Should an inserted leaf keep its name?** It doesn't if a note is put ahead of its own in the same
+  place, and nothing warns of that. In `A^2(A1+^2, -A1+1)`, half of a sheet is lost. Put a single
+  leaf ahead of the sheet, as in `A^2(A1+1, A1+^2, -A1+1)`, and the new leaf is the lost one, while
+  the missing half passes as surviving and can be requested. To rule that out, each note would have
+  to name its own leaves.
+- **Is `A4+2` in a note two leaves, or the second leaf?** It's two leaves here, though in a loss or
+  a label it's the second. So `A^8(A4+1, A4+2)` inserts three, and a note that's typed twice inserts
+  its leaves twice, with no warning. The alternative is to refuse neighboring notes of single leaves.
 - **Does a page with two scans need rescanning?** It does here, since either image may be another
   page under the wrong label. If a later scan should replace an earlier one, this has to change.
 - **Who wins when the old and the new reader count differently?** Neither. The command names the
   difference, and prints no result.
 - **How large can a book be?** SPEC.md gives no limit, so there's none. A slip such as
-  `A^8888888888` is taken at its word, and runs out of memory.
+  `A^8888888888` is taken at its word, and fills the machine's memory before it fails. For
+  `draw`, `A^88888` is enough. With the library's largest real size, these could be refused at once.
+- **How are the library's files saved?** Only UTF-8 is read. A list of scans in UTF-16, or with only
+  CR between its lines, is all strays, so every page is requested. A formula in UTF-16 is refused,
+  and so is one with a no-break space.
 
 ## Rules that must always hold
 1. Every surviving leaf has exactly one front and one back.
@@ -24,8 +36,6 @@
 ## Other rules
 - Losing a leaf renames no other leaf, and its partner doesn't get a new one.
 - The order of the scans doesn't matter.
-- Leaves inserted after the same leaf are numbered in the order of their notes. So a note that's put
-  ahead of another in the same place renames that one's leaves, though their sheets stay joined.
 - An inserted leaf can't go inside an inserted sheet.
 - A leaf recorded as lost twice is refused, as a likely slip for another leaf.
 - Labels are case-sensitive. Blank lines, spaces of any kind around a label, and zeros before a

@@ -51,6 +51,7 @@ and notes sorted.
 | 2 | The command line, a file or the formula is wrong |
 | 3 | The Python module disagrees with the command, so no result is printed |
 | 4 | The output couldn't be written |
+| 102 | Memory ran out, as it does for a slip such as `A^8888888888`. The system may kill the command first |
 
 ## The shorthand
 
@@ -66,15 +67,19 @@ Gatherings are separated by spaces or line breaks.
 | `A^8(A4+^2)` | A folded sheet is inserted after A4. `A4+^4` is two nested sheets |
 | `A^8(A4+2, -A4+1)` | The first of the inserted leaves is lost |
 
+Leaves inserted after the same leaf are numbered in the order of their notes. So if you add a note
+ahead of another in the same place, renumber that one's losses and scan labels too. Nothing warns
+you if you don't, and they'll then be taken for other leaves.
+
 A signature is made of ASCII letters or stars, as in `A`, `Aa` or `*`, with a number in front from
 the second round on. No two gatherings may have the same one.
 
 ## Scans
 
-The list has one label on each line, and `-` reads it from standard input. A label is a leaf's name
-with `r` for its front or `v` for its back, as in `B2v` or `B1+1r`. A surviving page needs
-rescanning unless it has exactly one scan. A *stray* label can't be read, isn't in the book, or is
-on a lost leaf. `draw` and `rescan` name strays on standard error.
+The list is UTF-8 text with one label on each line, and `-` reads it from standard input. Lines end
+in LF or CR LF. A label is a leaf's name with `r` for its front or `v` for its back, as in `B2v` or
+`B1+1r`. A surviving page needs rescanning unless it has exactly one scan. A *stray* label can't be
+read, isn't in the book, or is on a lost leaf. `draw` and `rescan` name strays on standard error.
 
 ## What's proved
 
@@ -83,14 +88,15 @@ those are. Reading them is only tested.
 
 - Every possible book is accepted by the new reader, memory allowing. It's impossible if two
   gatherings have one signature, sheets can't make a size, a note is about a leaf that isn't there,
-  or a leaf is lost twice. Then it's always refused.
+  or a leaf is lost twice. Then it's never accepted.
 - The book has just the formula's gatherings, in its order. Each has just the leaves that the formula
   gives, and just those recorded as lost are lost.
 - A leaf has at most one partner, and is that partner's partner. The first original leaf of a folded
   gathering is joined to the last, and so on inward, whatever is inserted or lost. The leaves of each
   folded note pair up in the same way, and no other leaves are joined.
 - Adding a note that inserts leaves, single or folded, changes no other leaf's partner. That includes
-  the leaves of inserted sheets, though the note may renumber those that come after it.
+  the leaves of inserted sheets, though the note may renumber those that come after it. Their
+  losses and scans don't follow them to the new numbers.
 - Each surviving leaf has exactly one front and one back in the list of pages, which has nothing else.
 
 **The rescans.** These start from the page that each line of the scans was read as, and end at the
@@ -111,6 +117,9 @@ module. It's proved that no command gets around that comparison:
 **Also checked on every run:** what `tidy` prints reads back as the same book.
 
 **Only tested:** reading formulas and labels, which texts aren't formulas, counting a book's leaves,
-that each command opens the files it was given, the order of pages, what a line of the list says
-after its label, the drawing, the table of counts, the messages, the exit codes and the Python
-module. On a book of 184,000 leaves, each command takes under a second.
+that each command opens the files it was given, that every stray is named, the order of pages, what
+a line of the list says after its label, the drawing, the table of counts, the messages, the exit
+codes and the Python module.
+
+On a book of 23,000 gatherings of 8 leaves, each command takes under a second. A drawing grows with
+the square of its gathering's size, so `A^8888` takes seconds, and `A^88888` needs over 20 GB.

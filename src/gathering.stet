@@ -1,8 +1,9 @@
 // One bundle of nested sheets: which leaves it has, which of them share a sheet, and which are
 // lost.
 
-// D4 is { number: 4 }, and D4+1, the first leaf inserted after it, is { number: 4, extra: 1 }. So a
-// leaf keeps its name whatever is added or lost, and names sort in the order of the book.
+// D4 is { number: 4 }, and D4+1, the first leaf inserted after it, is { number: 4, extra: 1 }. So
+// an original leaf keeps its name whatever is added or lost, and names sort in the order of the
+// book.
 pub data Leaf { number: Int, extra: Int = 0 }
 
 pub Leaf is Ordered
