@@ -44,6 +44,25 @@ fn run_each_command() -> CommandResult {
   run_command(each("count book", "draw book", "draw book scans", "rescan book scans", "tidy book"))
 }
 
+test "two leaves that are noted by their names don't make a third" with scenarios {
+  with_book("A^2(A1+1, A1+2)\n", () => {
+    write_file("scans", "A1r\nA1v\nA1+1r\nA1+1v\nA1+2r\nA1+2v\nA2r\nA2v\n")
+    expect run_command("rescan book scans") == CommandResult {
+      exit_code: 2,
+      stderr: "gatherings: book: two notes insert single leaves at A1, "
+        + "so write one note for those leaves\n",
+    }
+  })
+}
+
+test "every command refuses a note of single leaves that's typed twice" with scenarios {
+  with_book("A^4(A1+1, A3+^2, -A2, A1+1)\n", () => {
+    outcome = run_each_command()
+    expect (outcome.exit_code, outcome.stdout) == (2, "")
+    expect outcome.stderr.contains("at A1, so write one note")
+  })
+}
+
 test "nothing is reported when the readers disagree" with scenarios {
   with_book("A^2", () => {
     OldReader.leaf_counts.answer_next([])
@@ -292,5 +311,12 @@ test "tidy joins runs and sorts notes" with scenarios {
       exit_code: 3,
       stderr: "gatherings: book: the old module's formula isn't the same book: H^8\n",
     }
+  })
+}
+
+test "a folded note keeps two notes of single leaves apart" with scenarios {
+  with_book("A-B^2(B1+1, A1+1, A1+^2, A1+^2, A1+2, -A1+2)\n", () => {
+    expect run_command("tidy book")
+      == CommandResult { stdout: "A-B^2(A1+1, A1+^2, A1+^2, A1+2, -A1+2, B1+1)\n" }
   })
 }

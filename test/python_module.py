@@ -37,5 +37,10 @@ class Counting(unittest.TestCase):
             with self.subTest(formula), self.assertRaises(FormulaError):
                 leaf_counts(formula)
 
+    def test_single_leaves_in_one_place_take_one_note(self):
+        for formula in ["A^2(A1+1, A1+2)", "A^4(A1+1, A3+^2, -A2, A01+1)"]:
+            with self.subTest(formula), self.assertRaisesRegex(FormulaError, "at A1, .*one note"):
+                leaf_counts(formula)
+
 
 unittest.main()
