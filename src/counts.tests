@@ -30,3 +30,31 @@ test "the two readers accept the same formulas, and count them alike" {
     }
   }
 }
+
+// In a stack of paper, s stands for a note of single leaves, and f for a folded one.
+table Addition | written: Str | paper: Str {
+  one          | "+1"         | "s"
+  two          | "+2"         | "s"
+  sheet        | "+^2"        | "f"
+}
+
+type Place = Int where 0 <= it <= 2
+type Notes = List<(Place, Addition, Bool)> where it.size <= 8
+
+test "each reader accepts a stack of single leaves just when it has one note" (notes: Notes) {
+  places = ["A0", "A1", "B1"]
+  var written = "-B8", stacks: List<Text> = ["", "", ""]
+  for at, (place, addition, has_loss) in notes {
+    written.add(", {places[place]}{addition.written}")
+    if has_loss { written.add(", -A{at + 1}") }
+    stacks[place].add(addition.paper)
+  }
+
+  text = "A-B^8({written})"
+  if stacks.any(stack => stack.contains("ss")) {
+    expect Book.of(formula.read(text)) fails _
+    expect OldReader.leaf_counts(text) fails _
+  } else {
+    expect complaint(text, text) == "none"
+  }
+}

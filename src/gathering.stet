@@ -93,12 +93,25 @@ pub spec fn Description.joins(self, leaf: Leaf, partner: Leaf?) -> Bool {
   }
 }
 
+// Single leaves that lie together have one note. A second is a slip that would make up leaves, as
+// in `A1+1, A1+2`, which names two and would insert three.
+spec fn are_singles_apart(insertions: [Insertion]) -> Bool {
+  every to, later in insertions {
+    every from, earlier in insertions[..to] {
+      if earlier.after == later.after and not earlier.is_folded and not later.is_folded {
+        any at in from..to { insertions[at].after == later.after and insertions[at].is_folded }
+      }
+    }
+  }
+}
+
 // Sheets have two leaves each, and a note can only be about a leaf that's there.
 pub spec fn Description.is_possible(self) -> Bool {
   (@size == 1 or (@size >= 2 and @size % 2 == 0))
     and (every note in @insertions {
       note.after <= @size and if note.is_folded { note.leaves >= 2 and note.leaves % 2 == 0 }
     })
+    and are_singles_apart(@insertions)
     and every at, leaf in @lost { @gives(leaf) and not @lost[..at].has(leaf) }
 }
 
