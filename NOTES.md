@@ -8,9 +8,6 @@
   leaf ahead of the sheet, as in `A^2(A1+1, A1+^2, -A1+1)`, and the new leaf is the lost one, while
   the missing half passes as surviving and can be requested. To rule that out, each note would have
   to name its own leaves.
-- **Is `A4+2` in a note two leaves, or the second leaf?** It's two leaves here, though in a loss or
-  a label it's the second. So `A^8(A4+1, A4+2)` inserts three, and a note that's typed twice inserts
-  its leaves twice, with no warning. The alternative is to refuse neighboring notes of single leaves.
 - **Does a page with two scans need rescanning?** It does here, since either image may be another
   page under the wrong label. If a later scan should replace an earlier one, this has to change.
 - **Who wins when the old and the new reader count differently?** Neither. The command names the

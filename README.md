@@ -67,6 +67,12 @@ Gatherings are separated by spaces or line breaks.
 | `A^8(A4+^2)` | A folded sheet is inserted after A4. `A4+^4` is two nested sheets |
 | `A^8(A4+2, -A4+1)` | The first of the inserted leaves is lost |
 
+In a note, `A4+2` is two leaves, though in a loss or a label it's the second one. So single leaves
+that lie together take one note. Two notes of single leaves in the same place, such as `A4+1, A4+2`,
+are refused unless a folded note for that place stands between them. Losses and notes about other
+places don't separate them. A place may have several folded notes, so one that's typed twice still
+inserts its sheets twice.
+
 Leaves inserted after the same leaf are numbered in the order of their notes. So if you add a note
 ahead of another in the same place, renumber that one's losses and scan labels too. Nothing warns
 you if you don't, and they'll then be taken for other leaves.
@@ -88,7 +94,8 @@ those are. Reading them is only tested.
 
 - Every possible book is accepted by the new reader, memory allowing. It's impossible if two
   gatherings have one signature, sheets can't make a size, a note is about a leaf that isn't there,
-  or a leaf is lost twice. Then it's never accepted.
+  a leaf is lost twice, or two notes of single leaves in one place have no folded note for that
+  place between them. Then it's never accepted.
 - The book has just the formula's gatherings, in its order. Each has just the leaves that the formula
   gives, and just those recorded as lost are lost.
 - A leaf has at most one partner, and is that partner's partner. The first original leaf of a folded

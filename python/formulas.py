@@ -129,10 +129,15 @@ def _count(gathering):
     if size == 0 or (size > 1 and size % 2):
         raise FormulaError(f"{name} can't be folded from {size} leaves")
 
-    inserted = {}
+    inserted, ends_in_singles = {}, {}
     for after, leaves, is_folded in gathering.insertions:
         if after > size or (is_folded and leaves % 2):
             raise FormulaError(f"{name} has an impossible insertion after leaf {after}")
+        if not is_folded and ends_in_singles.get(after):
+            raise FormulaError(
+                f"two notes insert single leaves at {name}{after}, so write one note for those leaves"
+            )
+        ends_in_singles[after] = not is_folded
         inserted[after] = inserted.get(after, 0) + leaves
 
     for number, extra in gathering.lost:

@@ -16,6 +16,8 @@ pub fn ImpossibleBook.message(self) -> Text {
     :in_gathering(signature, :no_such_leaf(leaf)) => "there's no leaf {leaf.name(signature)}"
     :in_gathering(signature, :lost_twice(leaf)) =>
       "{leaf.name(signature)} is recorded as lost twice"
+    :in_gathering(signature, :singles_noted_twice(after)) =>
+      "two notes insert single leaves at {signature}{after}, so write one note for those leaves"
   }
 }
 

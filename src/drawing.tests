@@ -1,4 +1,5 @@
 import ./gathering { Description, Insertion }
+import ./helpers { add_leaves }
 
 type Few = Int where 0 <= it <= 3
 
@@ -32,7 +33,7 @@ test "the drawing shows each leaf once, on its own sheet" (
   size = max(2 * sheets, 1)
   var description = Description { signature: "A", size }
   for (place, folds) in additions {
-    description.insertions.push(Insertion {
+    add_leaves(edit description.insertions, Insertion {
       after: 2 * place % (size + 1),
       leaves: max(2 * folds, 1),
       is_folded: folds > 0,

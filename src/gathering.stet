@@ -24,7 +24,11 @@ pub data Description {
   lost: List<Leaf> = [],
 }
 
-pub type Impossible = unfoldable(Int) | no_such_leaf(Leaf) | lost_twice(Leaf)
+pub type Impossible =
+  | unfoldable(Int)
+  | no_such_leaf(Leaf)
+  | lost_twice(Leaf)
+  | singles_noted_twice(after: Int)
 
 pub type Gathering {
   pub readonly leaves: Set<Leaf> = Set(),
@@ -99,7 +103,9 @@ spec fn are_singles_apart(insertions: [Insertion]) -> Bool {
   every to, later in insertions {
     every from, earlier in insertions[..to] {
       if earlier.after == later.after and not earlier.is_folded and not later.is_folded {
-        any at in from..to { insertions[at].after == later.after and insertions[at].is_folded }
+        any at in from..to {
+          insertions[at].after == later.after and insertions[at].is_folded
+        }
       }
     }
   }
@@ -139,6 +145,7 @@ pub fn Gathering.of(description: Description) -> Gathering {
 
   var gathering = Gathering.folded(size)
   for at, insertion in description.insertions {
+    invariant are_singles_apart(description.insertions[..at])
     invariant every number: Int {
       gathering.inserted_at(number) == added_after(description.insertions[..at], number)
     }
@@ -162,6 +169,10 @@ pub fn Gathering.of(description: Description) -> Gathering {
     }
 
     if not insertion.is_folded {
+      if ends_in_singles(description.insertions[..at], insertion.after) {
+        fail Impossible.singles_noted_twice(insertion.after)
+      }
+
       gathering.insert_singles(insertion.after, insertion.leaves)
     } else if is_foldable(insertion.leaves) {
       gathering.insert_sheets(insertion.after, insertion.leaves / 2)
@@ -182,6 +193,11 @@ pub fn Gathering.of(description: Description) -> Gathering {
 }
 
 fn is_foldable(leaves: Int) -> Bool { leaves > 0 and leaves % 2 == 0 }
+
+// Whether the last of the notes for this place is of single leaves.
+fn ends_in_singles(insertions: [Insertion], after: Int) -> Bool {
+  insertions.last_where(note => note.after == after) is some(last) and not last.is_folded
+}
 
 // The gathering as it left the printer.
 fn Gathering.folded(size: Size) -> Gathering {

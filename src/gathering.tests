@@ -1,3 +1,5 @@
+import ./helpers { add_leaves }
+
 fn described(
   size: Size,
   take insertions: List<Insertion>,
@@ -59,7 +61,12 @@ test "partners match a stack of real paper" (more_sheets: Few, additions: List<(
   var insertions = List<Insertion>(), folds = size
   for (place, sheets) in additions {
     after = place % (size + 1)
-    insertions.push(Insertion { after, leaves: max(2 * sheets, 1), is_folded: sheets > 0 })
+    add_leaves(edit insertions, Insertion {
+      after,
+      leaves: max(2 * sheets, 1),
+      is_folded: sheets > 0,
+    })
+
     var bundle: List<Paper> = if sheets == 0 { [:single] } else { [] }
     for _ in 0..sheets {
       folds += 1

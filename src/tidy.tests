@@ -1,4 +1,5 @@
 import ./gathering { Insertion }
+import ./helpers { add_leaves }
 
 fn tidied(text: Str) -> Text {
   descriptions = formula.read(text)
@@ -20,7 +21,11 @@ fn Plan.description(self, signature: Str) -> Description {
   var description = Description { signature, size }
   for (place, more, is_folded) in @additions {
     leaves = if is_folded { 2 * (more + 1) } else { more + 1 }
-    description.insertions.push(Insertion { after: place % (size + 1), leaves, is_folded })
+    add_leaves(edit description.insertions, Insertion {
+      after: place % (size + 1),
+      leaves,
+      is_folded,
+    })
   }
 
   for at, leaf in reverse Book.of([description]).gatherings[signature].in_order() {
