@@ -101,9 +101,10 @@ those are. Reading them is only tested.
 - A leaf has at most one partner, and is that partner's partner. The first original leaf of a folded
   gathering is joined to the last, and so on inward, whatever is inserted or lost. The leaves of each
   folded note pair up in the same way, and no other leaves are joined.
-- Adding a note that inserts leaves, single or folded, changes no other leaf's partner. That includes
-  the leaves of inserted sheets, though the note may renumber those that come after it. Their
-  losses and scans don't follow them to the new numbers.
+- Inserting leaves changes no other leaf's partner, whether you add a note, single or folded, or
+  raise the number in a note of single leaves. That includes the leaves of inserted sheets, though
+  those that come after the note may be renumbered. Their losses and scans don't follow them to the
+  new numbers.
 - Each surviving leaf has exactly one front and one back in the list of pages, which has nothing else.
 
 **The rescans.** These start from the page that each line of the scans was read as, and end at the

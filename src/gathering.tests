@@ -36,6 +36,12 @@ test "a single leaf on either side of an inserted sheet leaves it joined" {
   expect described(4, [single, sheet]).sketch() == "1:4 2:3 2+1 2+2:2+3 2+3:2+2 3:2 4:1"
 }
 
+test "one more leaf in a note of single leaves keeps the sheet behind it joined" {
+  sheet = Insertion { after: 1, leaves: 2, is_folded: true }
+  expect described(2, [Insertion { after: 1, leaves: 2 }, sheet]).sketch()
+    == "1:2 1+1 1+2 1+3:1+4 1+4:1+3 2:1"
+}
+
 test "an impossible gathering is refused" {
   expect described(each(0, 3), []) fails :unfoldable(_)
   expect described(4, [Insertion { after: 1, leaves: 3, is_folded: true }]) fails :unfoldable(3)

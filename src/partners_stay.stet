@@ -1,5 +1,5 @@
 // Proves that inserting leaves changes no other leaf's partner, by comparing the books that a
-// formula gives with and without one note. Nothing here runs.
+// formula gives with and without them. Nothing here runs.
 import ./book { Book, are_signed, is_as_described }
 import ./gathering { Description, Gathering, Insertion, Leaf, added_after, inserted_partner }
 
@@ -11,7 +11,22 @@ spec fn Amendment.turns(self, plain: Description, amended: Description) -> Bool 
   amended.signature == plain.signature
     and amended.size == plain.size
     and plain.insertions == @ahead + @behind
-    and amended.insertions == @ahead + [@note] + @behind
+    and (amended.insertions == @ahead + [@note] + @behind or @is_merged_in(amended.insertions))
+}
+
+// A single leaf beside others can't have a note of its own, so the number in theirs is raised.
+spec fn Amendment.is_merged_in(self, notes: [Insertion]) -> Bool {
+  at = @ahead.size - 1
+  0 <= at < notes.size
+    and merges(@ahead[at], @note, notes[at])
+    and notes == @ahead[..at] + [notes[at]] + @behind
+}
+
+spec fn merges(first: Insertion, second: Insertion, both: Insertion) -> Bool {
+  not (first.is_folded or second.is_folded or both.is_folded)
+    and first.after == both.after
+    and second.after == both.after
+    and first.leaves + second.leaves == both.leaves
 }
 
 // The note pushes back the leaves that later notes insert in the same place, so A2+1 may become
@@ -82,6 +97,11 @@ proof fn in_one_gathering(
     }
   } by {
     in_one_place(amendment, amendment.behind, leaf.number, leaf.extra)
+    if amendment.is_merged_in(amended.insertions) {
+      both = amended.insertions[amendment.ahead.size - 1]
+      in_one_note(amendment, both, amendment.behind, renamed.number, renamed.extra)
+    }
+
     prove 0
       <= added_after(amendment.ahead, leaf.number)
       <= added_after(plain.insertions, leaf.number)
@@ -102,5 +122,24 @@ proof fn in_one_place(amendment: Amendment, behind: [Insertion], number: Int, ex
 
   if behind.size > 0 {
     in_one_place(amendment, behind[..behind.size - 1], number, extra)
+  }
+}
+
+// One note of single leaves gives the same sheets as two would. This is by induction too.
+proof fn in_one_note(
+  amendment: Amendment,
+  both: Insertion,
+  behind: [Insertion],
+  number: Int,
+  extra: Int,
+) {
+  require amendment.ahead.last() is some(first) and merges(first, amendment.note, both)
+
+  spec earlier = amendment.ahead[..amendment.ahead.size - 1]
+  claim inserted_partner(earlier + [both] + behind, number, extra)
+    == inserted_partner(amendment.ahead + [amendment.note] + behind, number, extra)
+
+  if behind.size > 0 {
+    in_one_note(amendment, both, behind[..behind.size - 1], number, extra)
   }
 }
