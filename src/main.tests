@@ -146,6 +146,26 @@ test "two lists that each begin with a byte-order mark can be joined" with scena
   })
 }
 
+test "a CR by itself ends a line of the scans" with scenarios {
+  with_book("A^2\n", () => {
+    expect run_command("rescan book -", input: "A1r\rA1v\rA2r\rA2v\r") == CommandResult {}
+    expect run_command("rescan book -", input: "A1r\rA1v\r\nA2r\n\rA1v\r")
+      == CommandResult { exit_code: 1, stdout: "A1v  2 scans (lines 2, 5)\nA2v  no scan\n" }
+  })
+}
+
+const not_utf8 = CommandResult {
+  exit_code: 2,
+  stderr: "gatherings: the list of scans is in UTF-16 or has a zero byte, so save it as UTF-8\n",
+}
+
+test "a list of scans in UTF-16 is refused" with scenarios {
+  with_book("A^1\n", () => {
+    write_file("scans", "A\u{0}1\u{0}r\u{0}\r\u{0}\n\u{0}A\u{0}1\u{0}v\u{0}\r\u{0}\n\u{0}")
+    expect run_command("draw book scans") == not_utf8
+  })
+}
+
 test "rescan asks for missing and doubled pages, and warns of strays" with scenarios {
   with_book("A^4(-A3)", () => {
     input = "A1r\nA1v\n\nA2r\nA2r\nA3r\nA3r\nA4r\nA5r\na4v\nspine\u{1b}\n"
