@@ -234,15 +234,23 @@ table Padding | written: Str {
   wide        | "\u{3000}"
 }
 
-data SavedList { has_mark: Bool, has_cr: Bool, lines: List<(Padding, Entry, Padding)> }
+table Ending | written: Str {
+  lf         | "\n"
+  cr_lf      | "\r\n"
+  cr         | "\r"
+}
+
+data SavedList { has_mark: Bool, lines: List<(Padding, Entry, Padding, Ending)> }
 
 test "how lists were saved and joined makes no difference" (lists: [SavedList; 3]) with scenarios {
   var joined = "", plain = ""
   for list in lists {
     if list.has_mark { joined.add(byte_order_mark) }
-    for (ahead, entry, behind) in list.lines {
+    for (ahead, entry, behind, ending) in list.lines {
       joined.add("{ahead.written}{entry.written}{behind.written}")
-      joined.add(if list.has_cr { "\r\n" } else { "\n" })
+
+      // An LF straight after a CR wouldn't end a line of its own.
+      joined.add(if ending == :lf and joined.ends_with("\r") { "\r\n" } else { ending.written })
       plain.add("{entry.written}\n")
     }
   }
@@ -250,6 +258,34 @@ test "how lists were saved and joined makes no difference" (lists: [SavedList; 3
   with_book("A^2(-A2)", () => {
     for command in ["rescan book -", "draw book -"] {
       expect run_command(command, input: joined) == run_command(command, input: plain)
+    }
+  })
+}
+
+table Piece          | bytes: [u8] {
+  label              | "A1r"
+  line_end           | "\n"
+  latin_1            | [0xe9]
+  utf8_mark          | [0xef, 0xbb, 0xbf]
+  little_endian_mark | [0xff, 0xfe]
+  big_endian_mark    | [0xfe, 0xff]
+  zero               | [0]
+}
+
+test "a list is refused just when it has the signs of UTF-16" (pieces: List<Piece>) with scenarios {
+  list = pieces.flat_map(piece => piece.bytes)
+  is_marked = pieces.first() is some(:little_endian_mark | :big_endian_mark)
+  with_book("A^1", () => {
+    write_file("scans", list)
+    for (command, usual_code) in [("draw", 0), ("rescan", 1)] {
+      outcome = run_command("{command} book scans")
+      expect run_command("{command} book -", input: list) == outcome
+      if is_marked or pieces.has(:zero) {
+        expect outcome == not_utf8
+      } else {
+        expect outcome.exit_code == usual_code
+        if list.utf8() is none { expect outcome.stderr.contains("isn't a label") }
+      }
     }
   })
 }
