@@ -15,9 +15,6 @@
 - **How large can a book be?** SPEC.md gives no limit, so there's none. A slip such as
   `A^8888888888` is taken at its word, and fills the machine's memory before it fails. For
   `draw`, `A^88888` is enough. With the library's largest real size, these could be refused at once.
-- **How are the library's files saved?** Only UTF-8 is read. A list of scans in UTF-16, or with only
-  CR between its lines, is all strays, so every page is requested. A formula in UTF-16 is refused,
-  and so is one with a no-break space.
 
 ## Rules that must always hold
 1. Every surviving leaf has exactly one front and one back.
@@ -29,6 +26,7 @@
 7. A book has just the gatherings and leaves that its formula gives, in the formula's order.
 8. A possible book is refused only if the two readers disagree about it.
 9. No two pages have the same label.
+10. A list of scans gives the same answer whether its lines end in LF, CR LF or CR.
 
 ## Other rules
 - Losing a leaf renames no other leaf, and its partner doesn't get a new one.
@@ -37,5 +35,6 @@
 - A leaf recorded as lost twice is refused, as a likely slip for another leaf.
 - Labels are case-sensitive. Blank lines, spaces of any kind around a label, and zeros before a
   leaf's number are ignored, so `A01r` is `A1r`.
-- Byte-order marks are ignored anywhere in the scans, so lists can be joined with `cat`.
+- UTF-8 byte-order marks are ignored anywhere in the scans, so lists can be joined with `cat`. A CR
+  and an LF with a mark between them end two lines.
 - `draw` exits with 0 even if scans are missing or stray.

@@ -83,9 +83,12 @@ the second round on. No two gatherings may have the same one.
 ## Scans
 
 The list is UTF-8 text with one label on each line, and `-` reads it from standard input. Lines end
-in LF or CR LF. A label is a leaf's name with `r` for its front or `v` for its back, as in `B2v` or
-`B1+1r`. A surviving page needs rescanning unless it has exactly one scan. A *stray* label can't be
-read, isn't in the book, or is on a lost leaf. `draw` and `rescan` name strays on standard error.
+in LF, CR LF or CR, in any mix. A list that has a zero byte anywhere, or begins with a UTF-16
+byte-order mark, is refused: save it as UTF-8. Any other label that isn't UTF-8 is just a stray.
+
+A label is a leaf's name with `r` for its front or `v` for its back, as in `B2v` or `B1+1r`. A
+surviving page needs rescanning unless it has exactly one scan. A *stray* label can't be read, isn't
+in the book, or is on a lost leaf. `draw` and `rescan` name strays on standard error.
 
 ## What's proved
 

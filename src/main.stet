@@ -87,7 +87,12 @@ fn read_formula(file: cli.File) -> Reading {
 // may have been joined by `cat`, and then each can begin with a byte-order mark.
 fn read_scans(file: cli.FileOrDash) -> Scans {
   contents = io.reader_or_stdin(file.path()).read_all() catch e { fail bad_input(e.unquoted()) }
-  Scans.read(contents.utf8_lossy().replace(byte_order_mark, ""))
+  if scans.looks_like_utf16(contents) {
+    fail bad_input("the list of scans is in UTF-16 or has a zero byte, so save it as UTF-8")
+  }
+
+  // The endings come first, since dropping a mark could join two of them into one CR LF.
+  Scans.read(scans.with_lf_endings(contents).utf8_lossy().replace(byte_order_mark, ""))
 }
 
 fn print(text: Str) {

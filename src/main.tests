@@ -154,6 +154,13 @@ test "a CR by itself ends a line of the scans" with scenarios {
   })
 }
 
+test "a CR and an LF with a byte-order mark between them end two lines" with scenarios {
+  with_book("A^1", () => {
+    expect run_command("rescan book -", input: "A1r\rA1v\r\u{feff}\nA1v\n")
+      == CommandResult { exit_code: 1, stdout: "A1v  2 scans (lines 2, 4)\n" }
+  })
+}
+
 const not_utf8 = CommandResult {
   exit_code: 2,
   stderr: "gatherings: the list of scans is in UTF-16 or has a zero byte, so save it as UTF-8\n",

@@ -18,6 +18,13 @@ spec fn line_count(lines: Map<Page, List<Int>>, page: Page) -> Int {
   if lines.get(page) is some(found) { found.size } else { 0 }
 }
 
+// In UTF-16, each character of a label has a zero byte beside it.
+pub fn looks_like_utf16(list: [u8]) -> Bool {
+  list.has(0) or list is [0xff, 0xfe, ..] | [0xfe, 0xff, ..]
+}
+
+pub fn with_lf_endings(list: [u8]) -> List<u8> { list.replace("\r\n", "\n").replace("\r", "\n") }
+
 // Reads one label from each line that isn't blank.
 pub fn Scans.read(text: Str) -> Scans {
   // No line is skipped or counted twice, and no scan is made up.
