@@ -118,6 +118,10 @@ text of the list. Reading a label is only tested, and so is that `rescan` goes o
 - A surviving page's label is on the list just when the page has no scan, or several. Each line of
   the scans counts once, for the page that it was read as.
 
+**Line endings.** A list is turned into the same bytes whether all its lines end in LF, in CR LF or
+in CR, and the endings never decide whether it's taken for UTF-16. Mixed endings are only tested,
+and so is that the commands go on to read their labels from those bytes.
+
 **The two readers.** Their counts are compared on every run, since nothing is proved of the Python
 module. It's proved that no command gets around that comparison:
 

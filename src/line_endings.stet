@@ -1,0 +1,42 @@
+// Proves that a list of scans is read alike however its lines end. Nothing here runs.
+import ./scans { looks_like_utf16, with_lf_endings }
+
+// A list whose lines end in LF, as it would be saved with another ending.
+spec fn saved_with(list: [u8], ending: [u8]) -> [u8] {
+  claim every byte: u8 {
+    result.has(byte) == ((byte != '\n' and list.has(byte)) or (list.has('\n') and ending.has(byte)))
+  }
+
+  first = list.first() else return []
+  (if first == '\n' { ending } else { [first] }) + saved_with(list[1..], ending)
+}
+
+pub proof fn make_no_difference(list: [u8], saved: [u8]) {
+  require not list.has('\r')
+  require saved == list or saved == saved_with(list, "\r\n") or saved == saved_with(list, "\r")
+
+  // **Any ending.** The labels are read from the same bytes, so even the line numbers are the same.
+  claim with_lf_endings(saved) == list
+  claim looks_like_utf16(saved) == looks_like_utf16(list)
+
+  is_undone(list, "\r\n")
+  is_undone(list, "\r")
+}
+
+// This is by induction on the list's bytes.
+proof fn is_undone(list: [u8], ending: [u8]) {
+  require not list.has('\r'), ending == "\r\n" or ending == "\r"
+  claim saved_with(list, ending).replace(ending, "\n") == list
+
+  if list.size > 0 {
+    is_undone(list[1..], ending)
+    if list[0] != '\n' {
+      is_passed_over(list[0], saved_with(list[1..], ending), ending)
+    }
+  }
+}
+
+proof fn is_passed_over(byte: u8, rest: [u8], ending: [u8]) {
+  require byte != '\r', ending == "\r\n" or ending == "\r"
+  claim ([byte] + rest).replace(ending, "\n") == [byte] + rest.replace(ending, "\n")
+}
