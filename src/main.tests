@@ -38,10 +38,14 @@ test "a wrong formula is refused" with scenarios {
   })
 }
 
+const commands: List<Text> = [
+  "count book", "draw book", "draw book scans", "rescan book scans", "tidy book",
+]
+
 // With these labels, rescan would have both a page and a stray to report.
 fn run_each_command() -> CommandResult {
   write_file("scans", "A1r\nB1r\n")
-  run_command(each("count book", "draw book", "draw book scans", "rescan book scans", "tidy book"))
+  run_command(each(commands))
 }
 
 test "two leaves that are noted by their names don't make a third" with scenarios {
@@ -60,6 +64,29 @@ test "every command refuses a note of single leaves that's typed twice" with sce
     outcome = run_each_command()
     expect (outcome.exit_code, outcome.stdout) == (2, "")
     expect outcome.stderr.contains("at A1, so write one note")
+  })
+}
+
+// The small books come first, so that a missing limit fails this test before it fills the memory.
+test "every command refuses a book that's too large" with scenarios {
+  with_book("", () => {
+    write_file("scans", "A1r\n")
+    for (text, limit) in [
+      ("A^500(A4+1, -A3)\n", 500),
+      ("A^501", 500),
+      ("A-2R^500 *^1(-*1)", 20000),
+      ("A^8888888888", 500),
+      ("A^8(A4+8888888888)", 500),
+      ("A^8(A4+^8888888888)", 500),
+      ("A-8888888B^8\n", 20000),
+    ] {
+      write_file("book", text)
+      for command in commands {
+        outcome = run_command(command)
+        expect (outcome.exit_code, outcome.stdout) == (2, "")
+        expect outcome.stderr.contains("at most {limit} leaves")
+      }
+    }
   })
 }
 
@@ -381,5 +408,11 @@ test "a folded note keeps two notes of single leaves apart" with scenarios {
   with_book("A-B^2(B1+1, A1+1, A1+^2, A1+^2, A1+2, -A1+2)\n", () => {
     expect run_command("tidy book")
       == CommandResult { stdout: "A-B^2(A1+1, A1+^2, A1+^2, A1+2, -A1+2, B1+1)\n" }
+  })
+}
+
+test "a book may be just at both limits" with scenarios {
+  with_book("A-Z^500 2A-2Q^500 2R^498(2R1+^2)\n", () => {
+    expect run_command("tidy book") == CommandResult { stdout: "A-2Q^500 2R^498(2R1+^2)\n" }
   })
 }

@@ -42,5 +42,14 @@ class Counting(unittest.TestCase):
             with self.subTest(formula), self.assertRaisesRegex(FormulaError, "at A1, .*one note"):
                 leaf_counts(formula)
 
+    def test_limits(self):
+        # The small books come first, so that a missing limit fails before it fills the memory.
+        for formula, limit in [
+            ("A^500(A4+1, -A3)", 500), ("A^501", 500), ("A-2R^500 *^1(-*1)", 20000),
+            ("A^8888888888", 500), ("A^8(A4+8888888888)", 500), ("A-8888888B^8", 20000),
+        ]:
+            with self.assertRaisesRegex(FormulaError, f"at most {limit} leaves", msg=formula):
+                leaf_counts(formula)
+
 
 unittest.main()
