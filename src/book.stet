@@ -5,6 +5,9 @@ import ./signatures { is_signature }
 
 pub type Book { pub readonly gatherings: Map<Text, Gathering> }
   claim every signature, _ in @gatherings { is_signature(signature) }
+  // **The limits** count original and inserted leaves, lost or not.
+  claim every _, bundle in @gatherings { bundle.leaves.size <= 500 }
+  claim @gatherings.values().sum(bundle => bundle.leaves.size) <= 20_000
 
 pub type ImpossibleBook = signed_twice(Text) | in_gathering(Text, Impossible)
 
@@ -38,7 +41,7 @@ pub spec fn are_signed(descriptions: [Description]) -> Bool {
 }
 
 pub spec fn is_possible(descriptions: [Description]) -> Bool {
-  every at, description in descriptions {
+  descriptions.sum(description => description.leaf_count()) <= 20_000 and every at, description in descriptions {
     description.is_possible()
       and every earlier in descriptions[..at] { earlier.signature != description.signature }
   }

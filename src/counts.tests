@@ -58,3 +58,47 @@ test "each reader accepts a stack of single leaves just when it has one note" (n
     expect complaint(text, text) == "none"
   }
 }
+
+type Few = Int where 0 <= it <= 3
+
+// A gathering that's close to its limit.
+data Thick { fewer_sheets: Few, singles: Few, has_sheet: Bool, has_loss: Bool }
+
+test "each reader accepts a book just when it's within the limits" (thick: [Thick; 2], loose: Few) {
+  var text = "A-2P^500", sizes = List.filled(38, 500)
+  for at, name in ["*", "pi"] {
+    Thick { fewer_sheets, singles, has_sheet, has_loss } = thick[at]
+    text.add(" {name}^{500 - 2 * fewer_sheets}({name}0+{singles + 1}")
+    if has_sheet { text.add(", {name}7+^2") }
+    text.add(if has_loss { ", -{name}1, -{name}0+1)" } else { ")" })
+    sizes.push(500 - 2 * fewer_sheets + singles + 1 + if has_sheet { 2 } else { 0 })
+  }
+
+  text.add(" a-{["b", "c", "d", "e"][loose]}^1")
+  var passed = List<Text>()
+  if sizes.any(size => size > 500) { passed.push("500") }
+  if sizes.sum() + loose + 2 > 20_000 { passed.push("20000") }
+
+  descriptions = formula.read(text)
+  ours = {
+    _ = Book.of(descriptions)
+    "accepted"
+  } catch e {
+    e.message()
+  }
+
+  theirs = {
+    _ = OldReader.leaf_counts(text)
+    "accepted"
+  } catch e {
+    e.message
+  }
+
+  for answer in [ours, theirs] {
+    expect if passed.is_empty() {
+      answer == "accepted"
+    } else {
+      passed.any(limit => answer.contains(limit))
+    }
+  }
+}

@@ -111,9 +111,13 @@ spec fn are_singles_apart(insertions: [Insertion]) -> Bool {
   }
 }
 
+// How many leaves the formula gives, original or inserted, lost or not.
+pub spec fn Description.leaf_count(self) -> Int { @size + @insertions.sum(note => note.leaves) }
+
 // Sheets have two leaves each, and a note can only be about a leaf that's there.
 pub spec fn Description.is_possible(self) -> Bool {
   (@size == 1 or (@size >= 2 and @size % 2 == 0))
+    and @leaf_count() <= 500
     and (every note in @insertions {
       note.after <= @size and if note.is_folded { note.leaves >= 2 and note.leaves % 2 == 0 }
     })
