@@ -12,9 +12,6 @@
   page under the wrong label. If a later scan should replace an earlier one, this has to change.
 - **Who wins when the old and the new reader count differently?** Neither. The command names the
   difference, and prints no result.
-- **How large can a book be?** SPEC.md gives no limit, so there's none. A slip such as
-  `A^8888888888` is taken at its word, and fills the machine's memory before it fails. For
-  `draw`, `A^88888` is enough. With the library's largest real size, these could be refused at once.
 
 ## Rules that must always hold
 1. Every surviving leaf has exactly one front and one back.
@@ -27,6 +24,8 @@
 8. A possible book is refused only if the two readers disagree about it.
 9. No two pages have the same label.
 10. A list of scans gives the same answer whether its lines end in LF, CR LF or CR.
+11. No accepted book has over 500 leaves in a gathering or 20000 in all, and no book within both
+    limits is refused for being too large.
 
 ## Other rules
 - Losing a leaf renames no other leaf, and its partner doesn't get a new one.

@@ -51,7 +51,7 @@ and notes sorted.
 | 2 | The command line, a file or the formula is wrong |
 | 3 | The Python module disagrees with the command, so no result is printed |
 | 4 | The output couldn't be written |
-| 102 | Memory ran out, as it does for a slip such as `A^8888888888`. The system may kill the command first |
+| 102 | Memory ran out, as it can if a file is too large to hold. The system may kill the command first |
 
 ## The shorthand
 
@@ -80,6 +80,9 @@ you if you don't, and they'll then be taken for other leaves.
 A signature is made of ASCII letters or stars, as in `A`, `Aa` or `*`, with a number in front from
 the second round on. No two gatherings may have the same one.
 
+A gathering may have at most 500 leaves, and a book at most 20000. Original and inserted leaves
+count, lost or not. Anything larger is refused at once, by every command and by the old reader.
+
 ## Scans
 
 The list is UTF-8 text with one label on each line, and `-` reads it from standard input. Lines end
@@ -97,8 +100,9 @@ those are. Reading them is only tested.
 
 - Every possible book is accepted by the new reader, memory allowing. It's impossible if two
   gatherings have one signature, sheets can't make a size, a note is about a leaf that isn't there,
-  a leaf is lost twice, or two notes of single leaves in one place have no folded note for that
-  place between them. Then it's never accepted.
+  a leaf is lost twice, two notes of single leaves in one place have no folded note for that place
+  between them, or it's over a limit. Then it's never accepted.
+- No accepted book has more than 500 leaves in a gathering, or 20000 in all.
 - The book has just the formula's gatherings, in its order. Each has just the leaves that the formula
   gives, and just those recorded as lost are lost.
 - A leaf has at most one partner, and is that partner's partner. The first original leaf of a folded
@@ -131,10 +135,10 @@ module. It's proved that no command gets around that comparison:
 
 **Also checked on every run:** what `tidy` prints reads back as the same book.
 
-**Only tested:** reading formulas and labels, which texts aren't formulas, counting a book's leaves,
-that each command opens the files it was given, that every stray is named, the order of pages, what
-a line of the list says after its label, the drawing, the table of counts, the messages, the exit
-codes and the Python module.
+**Only tested:** reading formulas and labels, which texts aren't formulas, that reading stops only
+past 20000 gatherings, that a refusal is quick, which lists are taken for UTF-16, counting a book's
+leaves, that each command opens the files it was given, that every stray is named, the order of
+pages, what a line of the list says after its label, the drawing, the table of counts, the messages,
+the exit codes and the Python module.
 
-On a book of 23,000 gatherings of 8 leaves, each command takes under a second. A drawing grows with
-the square of its gathering's size, so `A^8888` takes seconds, and `A^88888` needs over 20 GB.
+On a book of 20000 leaves, each command takes under a second, whatever the size of its gatherings.

@@ -10,6 +10,10 @@ from dataclasses import dataclass, field
 # Printers signed their gatherings without J, U or W.
 ALPHABETS = ("ABCDEFGHIKLMNOPQRSTVXYZ", "abcdefghiklmnopqrstvxyz")
 
+# These count original and inserted leaves, lost or not.
+MAX_GATHERING_LEAVES = 500
+MAX_BOOK_LEAVES = 20000
+
 _SIGNATURE = r"(?:[2-9]|[1-9]\d+)?[A-Za-z*]+"
 _SPACE = r"[ \t\r\n]*"
 _RUN = re.compile(
@@ -57,7 +61,7 @@ def write_formula(gatherings):
 
 def leaf_counts(formula):
     """Returns a LeafCount for each gathering, in the book's order, or raises FormulaError."""
-    counts, position = {}, 0
+    counts, position, leaves = {}, 0, 0
     while position < len(formula) or not counts:
         run = _RUN.match(formula, position)
         if not run:
@@ -66,8 +70,31 @@ def leaf_counts(formula):
         for gathering in _read_run(*run.groups()):
             if gathering.signature in counts:
                 raise FormulaError(f"two gatherings are signed {gathering.signature}")
-            counts[gathering.signature] = _count(gathering)
+            count = counts[gathering.signature] = _count(gathering)
+            leaves += count.original + count.inserted
+            _check_book_size(leaves)
     return list(counts.values())
+
+
+def _check_book_size(leaves):
+    if leaves > MAX_BOOK_LEAVES:
+        raise FormulaError(f"a book may have at most {MAX_BOOK_LEAVES} leaves")
+
+
+def _check_gathering_size(name, size, added=0):
+    if size + added > MAX_GATHERING_LEAVES:
+        raise FormulaError(
+            f"{name} is too large, since a gathering may have at most {MAX_GATHERING_LEAVES} leaves"
+        )
+    if size == 0 or (size > 1 and size % 2):
+        raise FormulaError(f"{name} can't be folded from {size} leaves")
+
+
+def _number(digits):
+    try:
+        return int(digits)
+    except ValueError as error:  # Python won't convert thousands of digits.
+        raise FormulaError(str(error)) from None
 
 
 def _place(signature):
@@ -75,7 +102,7 @@ def _place(signature):
     parts = re.fullmatch(r"(\d*)(\D)", signature)
     for alphabet in ALPHABETS:
         if parts and parts[2] in alphabet:
-            return alphabet, (int(parts[1] or 1) - 1) * len(alphabet) + alphabet.index(parts[2])
+            return alphabet, (_number(parts[1] or 1) - 1) * len(alphabet) + alphabet.index(parts[2])
     return None
 
 
@@ -101,24 +128,29 @@ def _write_run(run):
     return f"{names}^{run[0].size}" + (f"({', '.join(notes)})" if notes else "")
 
 
-def _signatures(first, last):
+def _signatures(first, last, size):
     if last is None:
         return [first]
     start, end = _place(first), _place(last)
     if not start or not end or start[0] != end[0] or start[1] >= end[1]:
         raise FormulaError(f"{first}-{last} isn't a run of signatures")
+
+    # A run may be far too long to write out, so its sizes are checked first.
+    _check_book_size((end[1] - start[1] + 1) * size)
+    _check_gathering_size(first, size)
     return [_signature(start[0], position) for position in range(start[1], end[1] + 1)]
 
 
-def _read_run(first, last, size, notes):
-    run = {signature: Gathering(signature, int(size)) for signature in _signatures(first, last)}
+def _read_run(first, last, digits, notes):
+    size = _number(digits)
+    run = {signature: Gathering(signature, size) for signature in _signatures(first, last, size)}
     for note in [] if notes is None else notes.split(","):
         loss, insertion = _LOSS.fullmatch(note), _INSERTION.fullmatch(note)
         if loss and loss[1] in run:
-            run[loss[1]].lost.append((int(loss[2]), int(loss[3] or 0)))
+            run[loss[1]].lost.append((_number(loss[2]), _number(loss[3] or 0)))
         elif insertion and insertion[1] in run:
             signature, after, fold, leaves = insertion.groups()
-            run[signature].insertions.append((int(after), int(leaves), fold == "^"))
+            run[signature].insertions.append((_number(after), _number(leaves), fold == "^"))
         else:
             raise FormulaError(f"{note.strip()!r} isn't a note about these gatherings")
     return run.values()
@@ -126,8 +158,8 @@ def _read_run(first, last, size, notes):
 
 def _count(gathering):
     name, size = gathering.signature, gathering.size
-    if size == 0 or (size > 1 and size % 2):
-        raise FormulaError(f"{name} can't be folded from {size} leaves")
+    added = sum(leaves for _, leaves, _ in gathering.insertions)
+    _check_gathering_size(name, size, added)
 
     inserted, ends_in_singles = {}, {}
     for after, leaves, is_folded in gathering.insertions:
@@ -146,5 +178,5 @@ def _count(gathering):
     if len(set(gathering.lost)) < len(gathering.lost):
         raise FormulaError(f"{name} has lost the same leaf twice")
 
-    added, lost = sum(inserted.values()), len(gathering.lost)
+    lost = len(gathering.lost)
     return LeafCount(name, size, added, lost, size + added - lost)

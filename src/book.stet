@@ -1,7 +1,9 @@
 // A book's gatherings, in the order that they're sewn.
-import ./gathering { Description, Gathering, Impossible, Leaf }
+import ./gathering { Description, Gathering, Impossible, Leaf, max_gathering_leaves }
 import ./labels
 import ./signatures { is_signature }
+
+pub const max_book_leaves = 20_000
 
 pub type Book { pub readonly gatherings: Map<Text, Gathering> }
   claim every signature, _ in @gatherings { is_signature(signature) }
@@ -9,7 +11,7 @@ pub type Book { pub readonly gatherings: Map<Text, Gathering> }
   claim every _, bundle in @gatherings { bundle.leaves.size <= 500 }
   claim @gatherings.values().sum(bundle => bundle.leaves.size) <= 20_000
 
-pub type ImpossibleBook = signed_twice(Text) | in_gathering(Text, Impossible)
+pub type ImpossibleBook = signed_twice(Text) | in_gathering(Text, Impossible) | too_large
 
 pub fn ImpossibleBook.message(self) -> Text {
   match self {
@@ -21,6 +23,9 @@ pub fn ImpossibleBook.message(self) -> Text {
       "{leaf.name(signature)} is recorded as lost twice"
     :in_gathering(signature, :singles_noted_twice(after)) =>
       "two notes insert single leaves at {signature}{after}, so write one note for those leaves"
+    :in_gathering(signature, :too_large) =>
+      "{signature} is too large, since a gathering may have at most {max_gathering_leaves} leaves"
+    :too_large => "a book may have at most {max_book_leaves} leaves"
   }
 }
 
@@ -41,10 +46,11 @@ pub spec fn are_signed(descriptions: [Description]) -> Bool {
 }
 
 pub spec fn is_possible(descriptions: [Description]) -> Bool {
-  descriptions.sum(description => description.leaf_count()) <= 20_000 and every at, description in descriptions {
-    description.is_possible()
-      and every earlier in descriptions[..at] { earlier.signature != description.signature }
-  }
+  descriptions.sum(description => description.leaf_count()) <= 20_000
+    and every at, description in descriptions {
+      description.is_possible()
+        and every earlier in descriptions[..at] { earlier.signature != description.signature }
+    }
 }
 
 pub fn Book.of(descriptions: [Description]) -> Book {
@@ -62,13 +68,19 @@ pub fn Book.of(descriptions: [Description]) -> Book {
     every description in descriptions { is_kept(description, result.gatherings) }
   }
 
-  var gatherings = Map<Text, Gathering>()
-  for description in descriptions {
+  var gatherings = Map<Text, Gathering>(), leaves = 0
+  for at, description in descriptions {
+    invariant leaves == descriptions[..at].sum(done => done.leaf_count())
+
     signature = description.signature
     if gatherings.has(signature) { fail ImpossibleBook.signed_twice(signature) }
-    gatherings[signature] = Gathering.of(description) catch reason {
+    bundle = Gathering.of(description) catch reason {
       fail ImpossibleBook.in_gathering(signature, reason)
     }
+
+    leaves += bundle.leaves.size
+    if leaves > max_book_leaves { fail ImpossibleBook.too_large }
+    gatherings[signature] = bundle
   }
 
   Book { gatherings }

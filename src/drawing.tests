@@ -2,6 +2,7 @@ import ./gathering { Description, Insertion }
 import ./helpers { add_leaves }
 
 type Few = Int where 0 <= it <= 3
+type Additions = List<(Few, Few)> where it.size <= 82  // More could pass 500 leaves.
 
 // Reads the folds off the drawing as if they were brackets, and returns each leaf's partner by
 // name.
@@ -27,7 +28,7 @@ fn name_in(row: Str) -> Text { "A" + (row.cut('A').1 else "").cut(' ').0 }
 
 test "the drawing shows each leaf once, on its own sheet" (
   sheets: Few,
-  additions: List<(Few, Few)>,
+  additions: Additions,
   losses: List<Bool>,
 ) {
   size = max(2 * sheets, 1)

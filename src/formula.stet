@@ -1,4 +1,5 @@
-// Reads the shorthand, which README.md describes. It doesn't ask whether the book could exist.
+// Reads the shorthand, which README.md describes. It doesn't ask whether the book could exist,
+// except that it won't list more gatherings than any book has.
 //
 //     formula = run { space run }
 //     run     = signature [ "-" signature ] "^" number [ "(" note { "," note } ")" ]
@@ -6,9 +7,9 @@
 //     leaf    = signature number [ "+" number ]
 //     label   = leaf ( "r" | "v" )
 import scan { Scanner }
-import ./book { Page, Side, are_signed }
+import ./book { ImpossibleBook, Page, Side, are_signed, max_book_leaves }
 import ./gathering { Description, Insertion, Leaf }
-import ./signatures { Signature, is_signature }
+import ./signatures { Run, Signature }
 
 const digits = ascii_set("0123456789")
 const marks = ascii_set_where(c => c is 'A'..='Z' | 'a'..='z' | '*')
@@ -20,7 +21,7 @@ pub fn read(text: Str) -> List<Description> {
   var scanner = scan.new(text), descriptions = List<Description>()
   scanner.skip_while(spaces)
   loop {
-    descriptions.append(read_run(edit scanner))
+    descriptions.append(read_run(edit scanner, descriptions))
     gap = scanner.eat_while(spaces)
     if scanner.is_at_end() { return descriptions }
     if gap.is_empty() {
@@ -40,12 +41,18 @@ pub fn read_label(label: Str) -> Page? {
   Page { signature: signature.text(), leaf, side }
 }
 
-fn read_run(edit scanner: Scanner) -> List<Description> {
+fn read_run(edit scanner: Scanner, earlier: [Description]) -> List<Description> {
   claim if succeeds { are_signed(result) }
 
-  names = read_signatures(edit scanner)
+  start = scanner.offset()
+  signed = read_signatures(edit scanner)
   if not scanner.eat("^") { fail scanner.error("expected ^ and the number of leaves") }
   size = read_number(edit scanner)
+  if earlier.size + signed.count() > max_book_leaves {
+    fail scanner.error_at(start, why_too_many(earlier, signed, size).message())
+  }
+
+  names = List.filled_by(signed.count(), step => signed.name_at(step))
   var run = Map.of(names, signature => (signature, Description { signature, size }))
 
   if eat_after_spaces(edit scanner, "(") {
@@ -60,6 +67,15 @@ fn read_run(edit scanner: Scanner) -> List<Description> {
   run.values()
 }
 
+// With more gatherings than a book may have leaves, it's too large unless one of them is empty.
+fn why_too_many(earlier: [Description], signed: Run, size: Size) -> ImpossibleBook {
+  if earlier.first_where(description => description.size == 0) is some(empty) {
+    return :in_gathering(empty.signature, :unfoldable(0))
+  }
+
+  if size == 0 { :in_gathering(signed.name_at(0), :unfoldable(0)) } else { :too_large }
+}
+
 // Leaves the spaces alone if something else follows them.
 fn eat_after_spaces(edit scanner: Scanner, symbol: Str) -> Bool {
   var ahead = copy scanner
@@ -69,14 +85,12 @@ fn eat_after_spaces(edit scanner: Scanner, symbol: Str) -> Bool {
   true
 }
 
-fn read_signatures(edit scanner: Scanner) -> List<Text> {
-  claim if succeeds {
-    every name in result { is_signature(name) }
-  }
+fn read_signatures(edit scanner: Scanner) -> Run {
+  claim if succeeds and result is :one(only) { only.is_marked() }
 
   start = scanner.offset()
   first = read_signature(edit scanner)
-  if not scanner.eat("-") { return [first.text()] }
+  if not scanner.eat("-") { return :one(first) }
   signatures.run(first, read_signature(edit scanner))
     else fail scanner.error_at(start, "a run goes forward through one alphabet, without J, U or W")
 }

@@ -42,6 +42,19 @@ expect refusal(each("B-A^8", "A-A^8", "A-J^8", "A-c^8", "AB-C^8", "*-2*^8"))
 expect refusal(each("A^9223372036854775807", "A^99999999999999999999"))
   == "1:3 this number is too large"
 
+test "no more gatherings are listed than a book could have" {
+  expect read("A-870N^1").size == 20_000
+  expect refusal(each("A-870O^1", "A-72057594037927935Z^72057594037927935"))
+    == "1:1 a book may have at most 20000 leaves"
+  expect refusal(each("A-870N^1 *^1", "A-500Z^1 a-500z^1"))
+    == "1:10 a book may have at most 20000 leaves"
+}
+
+test "too many empty gatherings are refused, but not as too large" {
+  expect refusal("A-8888888B^0") == "1:1 in A, folded sheets can't make 0 leaves"
+  expect refusal("*^0 A-870N^1") == "1:5 in *, folded sheets can't make 0 leaves"
+}
+
 expect read_label("2A04+1v")
   == Page { signature: "2A", leaf: Leaf { number: 4, extra: 1 }, side: :back }
 

@@ -1,6 +1,8 @@
 // One bundle of nested sheets: which leaves it has, which of them share a sheet, and which are
 // lost.
 
+pub const max_gathering_leaves = 500
+
 // D4 is { number: 4 }, and D4+1, the first leaf inserted after it, is { number: 4, extra: 1 }. So
 // an original leaf keeps its name whatever is added or lost, and names sort in the order of the
 // book.
@@ -29,6 +31,7 @@ pub type Impossible =
   | no_such_leaf(Leaf)
   | lost_twice(Leaf)
   | singles_noted_twice(after: Int)
+  | too_large
 
 pub type Gathering {
   pub readonly leaves: Set<Leaf> = Set(),
@@ -127,6 +130,7 @@ pub spec fn Description.is_possible(self) -> Bool {
 
 pub fn Gathering.of(description: Description) -> Gathering {
   claim succeeds == description.is_possible()
+  claim if succeeds { result.leaves.size == description.leaf_count() }
 
   // **Just its leaves.** None is left out, and none is made up.
   claim if succeeds {
@@ -144,12 +148,15 @@ pub fn Gathering.of(description: Description) -> Gathering {
     every leaf: Leaf { result.lost.has(leaf) == description.lost.has(leaf) }
   }
 
+  if description.is_too_large() { fail Impossible.too_large }
+
   size = description.size
   if size != 1 and not is_foldable(size) { fail Impossible.unfoldable(size) }
 
   var gathering = Gathering.folded(size)
   for at, insertion in description.insertions {
     invariant are_singles_apart(description.insertions[..at])
+    invariant gathering.leaves.size == size + description.insertions[..at].sum(note => note.leaves)
     invariant every number: Int {
       gathering.inserted_at(number) == added_after(description.insertions[..at], number)
     }
@@ -196,6 +203,11 @@ pub fn Gathering.of(description: Description) -> Gathering {
   gathering
 }
 
+// The numbers in a formula can add up to more than an Int holds.
+fn Description.is_too_large(self) -> Bool {
+  @size + @insertions.sum(note => i128(note.leaves)) > max_gathering_leaves
+}
+
 fn is_foldable(leaves: Int) -> Bool { leaves > 0 and leaves % 2 == 0 }
 
 // Whether the last of the notes for this place is of single leaves.
@@ -211,6 +223,7 @@ fn Gathering.folded(size: Size) -> Gathering {
     result.leaves.has(leaf) == (leaf.extra == 0 and 1 <= leaf.number <= size)
   }
 
+  claim result.leaves.size == size
   claim result.inserted_after.is_empty()
   claim if size == 1 { result.partners.is_empty() }
 
@@ -221,6 +234,7 @@ fn Gathering.folded(size: Size) -> Gathering {
   }
 
   for sheet in 0..size / 2 {
+    invariant gathering.leaves.size == 2 * sheet
     invariant every leaf: Leaf {
       gathering.leaves.has(leaf)
         == (leaf.extra == 0 and (1 <= leaf.number <= sheet or size - sheet < leaf.number <= size))
@@ -265,6 +279,7 @@ spec fn Gathering.grows_to(self, grown: Gathering, after: Int, count: Int) -> Bo
 
 fn Gathering.insert_singles(edit self, after: Int, count: Size) {
   claim (old self).grows_to(self, after, count)
+  claim @leaves.size == (old @leaves).size + count
   claim identical(@partners, old @partners)
 
   for done in 0..count {
@@ -286,6 +301,7 @@ fn Gathering.insert_single(edit self, after: Int) {
 
 fn Gathering.insert_sheets(edit self, after: Int, sheets: Size) {
   claim (old self).grows_to(self, after, 2 * sheets)
+  claim @leaves.size == (old @leaves).size + 2 * sheets
   claim every leaf in old @leaves { @partners.get(leaf) == (old @partners).get(leaf) }
   claim every leaf in @leaves {
     if not (old @leaves).has(leaf) {

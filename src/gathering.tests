@@ -51,11 +51,17 @@ test "an impossible gathering is refused" {
   expect described(4, [], [Leaf { number: 1 }, Leaf { number: 1 }]) fails :lost_twice(_)
 }
 
+test "notes that add up to more than an Int holds are just too large" {
+  huge = Insertion { after: 1, leaves: 1 << 55, is_folded: true }
+  expect described(2, List.filled(512, huge)) fails :too_large
+}
+
 type Few = Int where 0 <= it <= 4
+type Additions = List<(Few, Few)> where it.size <= 61  // More could pass 500 leaves.
 type Paper = single | fold(Int)
 
 // Stacks paper as a binder would, where two leaves are partners if they're halves of one fold.
-test "partners match a stack of real paper" (more_sheets: Few, additions: List<(Few, Few)>) {
+test "partners match a stack of real paper" (more_sheets: Few, additions: Additions) {
   size = 2 * (more_sheets + 1)
   var slots = List<List<Paper>>()
   slots.push([])

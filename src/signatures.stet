@@ -25,21 +25,36 @@ pub fn Signature.text(self) -> Text {
   if @round == 1 { @mark } else { "{@round}{@mark}" }
 }
 
-// Returns the signatures from `first` to `last`, or none unless `last` is later in one alphabet.
-pub fn run(first: Signature, last: Signature) -> List<Text>? {
-  claim if result is some(names) {
-    every name in names { is_signature(name) }
+// Signatures in a row, which can be counted before they're written out. `alphabet` is an index into
+// `alphabets`, and the ends are positions in it, both included.
+pub type Run = one(Signature) | several(alphabet: Size, from: Int, to: Int)
+
+// Returns the run from `first` to `last`, or none unless `last` is later in one alphabet.
+pub fn run(first: Signature, last: Signature) -> Run? {
+  alphabet = try alphabets.find_where(letters => letters.contains(first.mark))
+  from = try first.position_in(alphabets[alphabet])
+  to = try last.position_in(alphabets[alphabet])
+  if from < to { :several(alphabet, from, to) } else { none }
+}
+
+pub fn Run.count(self) -> Int {
+  match self {
+    :one(_) => 1
+    :several(_, from, to) => to - from + 1
   }
+}
 
-  alphabet = try alphabets.first_where(letters => letters.contains(first.mark))
-  from = try first.position_in(alphabet)
-  to = try last.position_in(alphabet)
-  if from >= to { return none }
+pub fn Run.name_at(self, step: Size) -> Text {
+  claim is_signature(result) or (self is :one(only) and not only.is_marked())
 
-  List.filled_by(to - from + 1, step => {
-    letter = (from + step) % alphabet.size
-    Signature { round: (from + step) / alphabet.size, mark: alphabet[letter..letter + 1] }.text()
-  })
+  match self {
+    :one(only) => only.text()
+    :several(alphabet, from, _) => {
+      letters = alphabets[alphabet]
+      letter = (from + step) % letters.size
+      Signature { round: (from + step) / letters.size, mark: letters[letter..letter + 1] }.text()
+    }
+  }
 }
 
 fn Signature.position_in(self, alphabet: Str) -> Int? {

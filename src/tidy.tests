@@ -14,7 +14,8 @@ test "a rewrite that changes the book is refused" {
 }
 
 type Few = Int where 0 <= it <= 3
-data Plan { sheets: Few, additions: List<(Few, Few, Bool)>, losses: List<Bool> }
+type Additions = List<(Few, Few, Bool)> where it.size <= 61  // More could pass 500 leaves.
+data Plan { sheets: Few, additions: Additions, losses: List<Bool> }
 
 fn Plan.description(self, signature: Str) -> Description {
   size = max(2 * @sheets, 1)

@@ -1,17 +1,11 @@
 #!/usr/bin/env python3
-"""Runs each command of the built program on 184,000 leaves, far more than any real book has."""
+"""Runs each command of the built program on books of 20,000 leaves, the most that's allowed."""
 
 import os
 import subprocess
 from pathlib import Path
 
-signatures = [f"{n if n > 1 else ''}{c}" for n in range(1, 1001) for c in "ABCDEFGHIKLMNOPQRSTVXYZ"]
-notes = [f"{signature}4+1, -{signature}3" for signature in signatures]
-Path("book").write_text("\n".join(f"{s}^8({note})" for s, note in zip(signatures, notes)))
-
-leaves = ["1", "2", "4", "4+1", "5", "6", "7", "8"]
-labels = [s + leaf + side for s in signatures for leaf in leaves for side in "rv"]
-Path("scans").write_text("\n".join(label for at, label in enumerate(labels) if at % 100))
+every = [f"{n if n > 1 else ''}{c}" for n in range(1, 1001) for c in "ABCDEFGHIKLMNOPQRSTVXYZ"]
 
 
 def lines(exit_code, *arguments):
@@ -20,7 +14,18 @@ def lines(exit_code, *arguments):
     return done.stdout.splitlines()
 
 
-assert lines(0, "count", "book")[-1].split() == ["all", "184000", "23000", "23000", "184000"]
-assert [line.split()[0] for line in lines(1, "rescan", "book", "scans")] == labels[::100]
-assert sum("front:" in line for line in lines(0, "draw", "book", "scans")) == 184000
-assert lines(0, "tidy", "book") == [f"A-1000Z^8({', '.join(notes)})"]
+# With its two inserted leaves, a gathering of 498 is at its own limit too.
+for count, size in [(2000, 8), (40, 498)]:
+    signatures = every[:count]
+    notes = [f"{signature}4+2, -{signature}3" for signature in signatures]
+    Path("book").write_text("\n".join(f"{s}^{size}({note})" for s, note in zip(signatures, notes)))
+
+    leaves = [1, 2, 4, "4+1", "4+2", *range(5, size + 1)]
+    labels = [f"{s}{leaf}{side}" for s in signatures for leaf in leaves for side in "rv"]
+    Path("scans").write_text("\n".join(label for at, label in enumerate(labels) if at % 100))
+
+    totals = f"all {count * size} {2 * count} {count} {20000 - count}"
+    assert lines(0, "count", "book")[-1].split() == totals.split()
+    assert [line.split()[0] for line in lines(1, "rescan", "book", "scans")] == labels[::100]
+    assert sum("front:" in line for line in lines(0, "draw", "book", "scans")) == 20000 - count
+    assert lines(0, "tidy", "book") == [f"A-{signatures[-1]}^{size}({', '.join(notes)})"]

@@ -51,5 +51,11 @@ class Counting(unittest.TestCase):
             with self.assertRaisesRegex(FormulaError, f"at most {limit} leaves", msg=formula):
                 leaf_counts(formula)
 
+    def test_runaway_numbers(self):
+        huge = "8" * 5000
+        for formula in ["A-8888888B^0", f"A^{huge}", f"A-{huge}B^8", f"A^8(A4+{huge})"]:
+            with self.subTest(formula[:12]), self.assertRaises(FormulaError):
+                leaf_counts(formula)
+
 
 unittest.main()
