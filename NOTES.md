@@ -1,17 +1,7 @@
 # Notes
 
 ## Open questions
-- **Is this the library's shorthand?** SPEC.md calls it private and gives no sample. The one in
-  README.md is modeled on printed bibliographies, and has yet to meet a real catalog.
-- **Should an inserted leaf keep its name?** It doesn't if a note is put ahead of its own in the same
-  place, and nothing warns of that. In `A^2(A1+^2, -A1+1)`, half of a sheet is lost. Put a single
-  leaf ahead of the sheet, as in `A^2(A1+1, A1+^2, -A1+1)`, and the new leaf is the lost one, while
-  the missing half passes as surviving and can be requested. To rule that out, each note would have
-  to name its own leaves.
-- **Does a page with two scans need rescanning?** It does here, since either image may be another
-  page under the wrong label. If a later scan should replace an earlier one, this has to change.
-- **Who wins when the old and the new reader count differently?** Neither. The command names the
-  difference, and prints no result.
+None.
 
 ## Rules that must always hold
 1. Every surviving leaf has exactly one front and one back.
@@ -26,8 +16,11 @@
 10. A list of scans gives the same answer whether its lines end in LF, CR LF or CR.
 11. No accepted book has over 500 leaves in a gathering or 20000 in all, and no book within both
     limits is refused for being too large.
+12. An accepted formula describes the same book as it did in earlier versions.
 
 ## Other rules
+- A formula is read only as UTF-8. Its spaces are the plain space, tab, CR and LF, so one with a
+  no-break space is refused.
 - Losing a leaf renames no other leaf, and its partner doesn't get a new one.
 - The order of the scans doesn't matter.
 - An inserted leaf can't go inside an inserted sheet.

@@ -75,7 +75,8 @@ inserts its sheets twice.
 
 Leaves inserted after the same leaf are numbered in the order of their notes. So if you add a note
 ahead of another in the same place, renumber that one's losses and scan labels too. Nothing warns
-you if you don't, and they'll then be taken for other leaves.
+you if you don't, and they'll then be taken for other leaves. The same goes for raising the number
+in a note that's ahead of another.
 
 A signature is made of ASCII letters or stars, as in `A`, `Aa` or `*`, with a number in front from
 the second round on. No two gatherings may have the same one.
