@@ -72,6 +72,11 @@ pub fn Book.of(descriptions: [Description]) -> Book {
   for at, description in descriptions {
     invariant leaves == descriptions[..at].sum(done => done.leaf_count())
 
+    // The book so far is possible, and the rest can only add to it. These save a long search.
+    invariant is_possible(descriptions[..at])
+
+    prove leaves + description.leaf_count() <= descriptions.sum(each => each.leaf_count())
+
     signature = description.signature
     if gatherings.has(signature) { fail ImpossibleBook.signed_twice(signature) }
     bundle = Gathering.of(description) catch reason {

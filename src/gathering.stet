@@ -155,6 +155,11 @@ pub fn Gathering.of(description: Description) -> Gathering {
 
   var gathering = Gathering.folded(size)
   for at, insertion in description.insertions {
+    // The notes so far are possible. The prover can find this, but only by a long search.
+    invariant every note in description.insertions[..at] {
+      note.after <= size and if note.is_folded { is_foldable(note.leaves) }
+    }
+
     invariant are_singles_apart(description.insertions[..at])
     invariant gathering.leaves.size == size + description.insertions[..at].sum(note => note.leaves)
     invariant every number: Int {
@@ -195,6 +200,11 @@ pub fn Gathering.of(description: Description) -> Gathering {
   for at, leaf in description.lost {
     invariant every any_leaf: Leaf {
       gathering.lost.has(any_leaf) == description.lost[..at].has(any_leaf)
+    }
+
+    // The losses so far are possible, which would take a long search too.
+    invariant every index, done in description.lost[..at] {
+      description.gives(done) and not description.lost[..index].has(done)
     }
 
     gathering.lose(leaf)
