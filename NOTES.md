@@ -8,7 +8,7 @@ None.
 2. A leaf has at most one partner on its sheet, and is that partner's partner.
 3. A leaf recorded as lost is never requested for scanning.
 4. Inserting a single leaf never changes which other leaves are partners.
-5. A surviving page that has no scan is always requested.
+5. A surviving page that has no scan that counts is always requested.
 6. Nothing is reported about a book whose leaves the two readers count differently.
 7. A book has just the gatherings and leaves that its formula gives, in the formula's order.
 8. A possible book is refused only if the two readers disagree about it.
@@ -17,16 +17,30 @@ None.
 11. No accepted book has over 500 leaves in a gathering or 20000 in all, and no book within both
     limits is refused for being too large.
 12. An accepted formula describes the same book as it did in earlier versions.
+13. `pages` never gives a rejected image, never gives one image twice, and gives a page only an image
+    that the list labels as that page.
+14. `pages` says "needs rescanning" for just the pages that `rescan` requests, and neither lists a
+    page of a lost leaf.
+15. A list with no named scans, extras or rejections gets the same answers as in earlier versions.
 
 ## Other rules
 - A formula is read only as UTF-8. Its spaces are the plain space, tab, CR and LF, so one with a
   no-break space is refused.
 - Losing a leaf renames no other leaf, and its partner doesn't get a new one.
-- The order of the scans doesn't matter.
+- The order of the lines doesn't change which pages are requested, or which image a page gets.
 - An inserted leaf can't go inside an inserted sheet.
 - A leaf recorded as lost twice is refused, as a likely slip for another leaf.
 - Labels are case-sensitive. Blank lines, spaces of any kind around a label, and zeros before a
   leaf's number are ignored, so `A01r` is `A1r`.
-- UTF-8 byte-order marks are ignored anywhere in the scans, so lists can be joined with `cat`. A CR
-  and an LF with a mark between them end two lines.
+- UTF-8 byte-order marks are ignored anywhere in the scans, even in a name, so lists can be joined
+  with `cat`. A CR and an LF with a mark between them end two lines.
+- A space of any kind ends a name, and may stand around `=` or after `reject`, which is lower case.
+- Only square brackets are barred from an extra's label. A label or a reason may have `=` in it.
+- A control character doesn't spoil a reason or an extra's label. It's printed as U+FFFD, and so is
+  a mark that changes the direction of text. `pages` prints names exactly as they were written.
+- A rejected image with several labels is given as rejected for each of those pages.
+- A line whose image has two labels is named for that alone, even if its page is lost or isn't in
+  the book.
+- A stray's message quotes its whole line. A line of no known kind "isn't a label", and is named
+  each time that it's repeated.
 - `draw` exits with 0 even if scans are missing or stray.
