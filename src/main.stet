@@ -5,7 +5,7 @@ import system
 import ./book { Book }
 import ./counts
 import ./drawing
-import ./formula
+import ./formula { byte_order_mark }
 import ./gathering { Description }
 import ./scans { Scans }
 import ./tidy
@@ -53,8 +53,6 @@ type Command =
 
 Options is cli.Cli { command as "COMMAND" }
 
-const byte_order_mark = "\u{feff}"
-
 table Trouble  | exit_code: u8 {
   bad_input    | 2
   disagreement | 3
@@ -83,16 +81,14 @@ fn read_formula(file: cli.File) -> Reading {
   Reading { descriptions, volume }
 }
 
-// A label that isn't UTF-8 is just one more stray, and doesn't spoil the rest of the list. Lists
-// may have been joined by `cat`, and then each can begin with a byte-order mark.
+// A line that isn't UTF-8 is just one more stray, and doesn't spoil the rest of the list.
 fn read_scans(file: cli.FileOrDash) -> Scans {
   contents = io.reader_or_stdin(file.path()).read_all() catch e { fail bad_input(e.unquoted()) }
   if scans.looks_like_utf16(contents) {
     fail bad_input("the list of scans is in UTF-16 or has a zero byte, so save it as UTF-8")
   }
 
-  // The endings come first, since dropping a mark could join two of them into one CR LF.
-  Scans.read(scans.with_lf_endings(contents).utf8_lossy().replace(byte_order_mark, ""))
+  Scans.read(scans.with_lf_endings(contents))
 }
 
 fn print(text: Str) {

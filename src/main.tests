@@ -339,6 +339,38 @@ test "each command that reads scans names just the strays" (entries: List<Entry>
   })
 }
 
+test "a named scan that's repeated is ignored, but a bare label isn't" with scenarios {
+  with_book("A^2", () => {
+    input = "A1r = 1.tif\nA01r=1.tif\nA1v\nA1v\nA2r = 3.tif\nA2r = 3.TIF\nB1r = 4\nB1r = 4\n"
+    expect run_command("rescan book -", input: input) == CommandResult {
+      exit_code: 1,
+      stdout: "A1v  2 scans (lines 3, 4)\nA2r  2 scans (lines 5, 6)\nA2v  no scan\n",
+      stderr: "gatherings: line 7: B1r = 4 isn't in the book\n",
+    }
+  })
+}
+
+test "a line of no known kind is a stray as a whole" with scenarios {
+  with_book("A^2\n", () => {
+    write_file(
+      "scans",
+      "A1r blurred\nA1v = my scan.tif\nA2r =\nA2v = 4.tif\ncover = 4.tif\n[] = 4.tif\n",
+    )
+    expect run_command("rescan book scans") == CommandResult {
+      exit_code: 1,
+      stdout: "A1r  no scan\nA1v  no scan\nA2r  no scan\n",
+      stderr: """
+        gatherings: line 1: A1r blurred isn't a label, such as A1r or A1+1v
+        gatherings: line 2: A1v = my scan.tif isn't a label, such as A1r or A1+1v
+        gatherings: line 3: A2r = isn't a label, such as A1r or A1+1v
+        gatherings: line 5: cover = 4.tif isn't a label, such as A1r or A1+1v
+        gatherings: line 6: [] = 4.tif isn't a label, such as A1r or A1+1v
+
+        """,
+    }
+  })
+}
+
 test "draw shows folds, single leaves and losses" with scenarios {
   with_book("pi^1 A^6(-A2, A3+1, A4+^2, A0+1)", () => {
     expect run_command("draw book") == CommandResult {

@@ -1,22 +1,20 @@
 // Matches a list of scan labels to a book's pages.
 import printf
-import unicode
 import ./book { Book, Page }
-import ./formula
+import ./entries { Entry }
 import ./labels { spelling }
 import ./signatures { is_signature }
 
-// `page` is none if the label can't be read.
-pub data Scan { line: Int, label: Text, page: Page? }
+pub data Line { number: Int, written: List<u8>, entry: Entry }
 
-pub type Scans { pub readonly listed: List<Scan> = [], lines: Map<Page, List<Int>> = Map() }
-  claim every page: Page {
-    line_count(@lines, page) == @listed.count(scan => scan.page == page)
-  }
-
-spec fn line_count(lines: Map<Page, List<Int>>, page: Page) -> Int {
-  if lines.get(page) is some(found) { found.size } else { 0 }
+pub type Scans {
+  // The lines that aren't blank or repeats.
+  pub readonly listed: List<Line> = [],
+  by_page: Map<Page, List<Line>> = Map(),
 }
+  claim every page: Page {
+    (@by_page.get(page) else []) == @listed.filter(line => line.entry.page() == page)
+  }
 
 // In UTF-16, each character of a label has a zero byte beside it.
 pub fn looks_like_utf16(list: [u8]) -> Bool {
@@ -25,57 +23,60 @@ pub fn looks_like_utf16(list: [u8]) -> Bool {
 
 pub fn with_lf_endings(list: [u8]) -> List<u8> { list.replace("\r\n", "\n").replace("\r", "\n") }
 
-// Reads one label from each line that isn't blank.
-pub fn Scans.read(text: Str) -> Scans {
-  // No line is skipped or counted twice, and no scan is made up.
+pub fn Scans.read(list: [u8]) -> Scans {
+  // No bare label is skipped or counted twice, and none is made up.
   claim every page: Page {
-    result.listed.count(scan => scan.page == page)
-      == text.lines().count(line => formula.read_label(unicode.trim(line)) == page)
+    result.listed.count(line => line.entry == :bare(page))
+      == list.lines().count(written => entries.read(written) == :bare(page))
   }
 
-  var scans = Scans {}
-  for index, line in text.lines() {
-    invariant every page: Page {
-      scans.listed.count(scan => scan.page == page)
-        == text.lines()[..index].count(done => formula.read_label(unicode.trim(done)) == page)
+  var scans = Scans {}, seen = Set<Entry>()
+  for index, written in list.lines() {
+    entry = entries.read(written)
+    is_ignored = match entry {
+      :blank => true
+      :named(_, _) => not seen.add(entry)
+      :bare(_) | :unreadable => false
     }
 
-    label = unicode.trim(line)
-    if label.is_empty() { continue }
-    scans.add(Scan { line: index + 1, label, page: formula.read_label(label) })
+    if not is_ignored { scans.add(Line { number: index + 1, written, entry }) }
   }
 
   scans
 }
 
-fn Scans.add(edit self, take scan: Scan) {
-  if scan.page is some(page) { @lines.get_or_insert(page, []).push(scan.line) }
-  @listed.push(scan)
+fn Scans.add(edit self, take line: Line) {
+  if line.entry.page() is some(page) { @by_page.get_or_insert(page, []).push(line) }
+  @listed.push(line)
 }
 
-// The numbers of the lines that have this page's label.
-fn Scans.lines_of(self, page: Page) -> List<Int> {
-  claim result.size == @listed.count(scan => scan.page == page)
+// How many of the page's scans count.
+pub spec fn Scans.scan_count(self, page: Page) -> Int {
+  @listed.count(line => line.entry.page() == page)
+}
 
-  @lines.get(page) else []
+// The page's scans that count.
+fn Scans.counted(self, page: Page) -> List<Line> {
+  claim result.size == @scan_count(page)
+
+  @by_page.get(page) else []
 }
 
 // Says how a page was scanned, as in "no scan" or "line 7".
 pub fn Scans.status(self, page: Page) -> Text {
   claim not result.has('\n')
 
-  match @lines_of(page) {
+  match @counted(page) {
     [] => "no scan"
-    [line] => "line {line}"
-    several => "{several.size} scans (lines {several.map(line => "{line}").join(", ")})"
+    [line] => "line {line.number}"
+    several => "{several.size} scans (lines {several.map(line => "{line.number}").join(", ")})"
   }
 }
 
 // The pages to scan again, in reading order.
 pub fn Scans.rescans(self, volume: Book) -> List<Page> {
   claim every page: Page {
-    result.has(page)
-      == (volume.has_surviving(page) and @listed.count(scan => scan.page == page) != 1)
+    result.has(page) == (volume.has_surviving(page) and @scan_count(page) != 1)
   }
 
   // **Never a lost leaf.** Nobody is sent to look for a leaf that the record says is gone.
@@ -86,11 +87,11 @@ pub fn Scans.rescans(self, volume: Book) -> List<Page> {
   // **No gaps.** Each surviving page either has a scan or is asked for.
   claim every page: Page {
     if volume.has_surviving(page) {
-      result.has(page) or any scan in @listed { scan.page == page }
+      result.has(page) or any line in @listed { line.entry.page() == page }
     }
   }
 
-  volume.pages().filter(page => @lines_of(page).size != 1)
+  volume.pages().filter(page => @counted(page).size != 1)
 }
 
 // The first word of each line. The last is empty, if the text ends with a line break.
@@ -112,8 +113,7 @@ pub fn Scans.request_list(self, volume: Book) -> Text {
 
   claim every page: Page {
     if is_signature(page.signature) {
-      asks_for(result, page)
-        == (volume.has_surviving(page) and @listed.count(scan => scan.page == page) != 1)
+      asks_for(result, page) == (volume.has_surviving(page) and @scan_count(page) != 1)
     }
   }
 
@@ -165,16 +165,16 @@ proof fn one_more_line(text: [u8], line: [u8]) {
 
 // Describes each scan that matches no surviving page.
 pub fn Scans.strays(self, volume: Book) -> List<Text> {
-  @listed.filter_map(scan => {
-    reason = try why_stray(scan, volume)
-    "line {scan.line}: {printf.replace_control_chars(scan.label)} {reason}"
+  @listed.filter_map(line => {
+    reason = try why_stray(line.entry, volume)
+    printf.replace_control_chars("line {line.number}: {entries.plain_text(line.written)} {reason}")
   })
 }
 
-fn why_stray(scan: Scan, volume: Book) -> Str? {
-  claim (result is none) == (scan.page is some(named) and volume.has_surviving(named))
+fn why_stray(entry: Entry, volume: Book) -> Str? {
+  claim (result is none) == (entry.page() is some(named) and volume.has_surviving(named))
 
-  page = scan.page else return "isn't a label, such as A1r or A1+1v"
+  page = entry.page() else return "isn't a label, such as A1r or A1+1v"
   bundle = volume.gatherings.get(page.signature) else return "isn't in the book"
   if not bundle.leaves.has(page.leaf) { return "isn't in the book" }
   if bundle.lost.has(page.leaf) { return "is on a leaf recorded as lost" }

@@ -1,0 +1,40 @@
+// Reads one line of a list of scans, without looking at the other lines or at the book.
+//
+//     entry = label [ "=" name ]
+import unicode
+import ./book { Page }
+import ./formula { byte_order_mark }
+
+pub type Entry = blank | bare(Page) | named(Page, image: Text) | unreadable
+
+pub fn Entry.page(self) -> Page? {
+  match self {
+    :bare(page) | :named(page, _) => page
+    :blank | :unreadable => none
+  }
+}
+
+// Lists may have been joined by `cat`, and then each can begin with a byte-order mark.
+pub fn plain_text(line: [u8]) -> Text {
+  unicode.trim(line.utf8_lossy().replace(byte_order_mark, ""))
+}
+
+pub fn read(line: [u8]) -> Entry {
+  // This is asked of the bytes, since two names could look alike once their bad bytes are replaced.
+  if line.utf8() is none { return :unreadable }
+
+  text = plain_text(line)
+  if text.is_empty() { return :blank }
+  read_scan(text) else :unreadable
+}
+
+fn read_scan(text: Str) -> Entry? {
+  (label, some(rest)) = text.cut_last('=') else return :bare(try formula.read_label(text))
+  name = unicode.trim(rest)
+  if not is_name(name) { return none }
+  :named(try formula.read_label(unicode.trim(label)), name)
+}
+
+fn is_name(text: Str) -> Bool {
+  unicode.words(text) == [text] and not text.has('=') and not text.has_controls()
+}

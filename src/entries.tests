@@ -1,0 +1,29 @@
+import ./gathering { Leaf }
+
+const a1r = Page { signature: "A", leaf: Leaf { number: 1 }, side: :front }
+
+test "a scan may have its image's name" {
+  expect read("A1r") == :bare(a1r)
+  expect read(each("A1r = 7.tif", "A01r=7.tif", " A1r\u{a0}=\t7.tif\u{3000}", "\u{feff}A1r =7.tif"))
+    == :named(a1r, "7.tif")
+}
+
+test "a name is kept exactly" {
+  name = each("7.TIF", "retakes/[7].tif", "caf\u{e9}", "cafe\u{301}", "caf\u{fffd}", "reject")
+  expect read("A1r = {name}") == :named(a1r, name)
+}
+
+test "a name is one word without = or control characters" {
+  name = each("", "my scan", "my\u{a0}scan", "a=b", "=a", "a\u{1b}", "a\u{7f}b", "\u{9b}a")
+  expect read("A1r = {name}") == :unreadable
+}
+
+test "a name needs a label and an =" {
+  expect read(each("= 7.tif", "cover = 7.tif", "A1 r = 7.tif", "A1r 7.tif")) == :unreadable
+}
+
+test "a line that isn't UTF-8 can't be read" {
+  // The last would be UTF-8 without the byte-order mark in its middle.
+  bad = each<List<u8>>([0xe9], [0xc3], [0xc3, 0xef, 0xbb, 0xbf, 0xa9])
+  expect read(concat(["A1r = caf", bad])) == :unreadable
+}
