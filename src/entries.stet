@@ -14,6 +14,10 @@ pub fn Entry.page(self) -> Page? {
   }
 }
 
+pub fn Entry.image(self) -> Str? {
+  if self is :named(_, image) { image } else { none }
+}
+
 // Lists may have been joined by `cat`, and then each can begin with a byte-order mark.
 pub fn plain_text(line: [u8]) -> Text {
   unicode.trim(line.utf8_lossy().replace(byte_order_mark, ""))

@@ -371,6 +371,24 @@ test "a line of no known kind is a stray as a whole" with scenarios {
   })
 }
 
+test "no line of an image with two labels counts, and each is named once" with scenarios {
+  with_book("A^2(-A2)", () => {
+    input = "A1r = 1\nB1r = 1\nA1r = 1\nA1v = 2\nA2r = 1\nA1v = 3\nA2v = 3\n"
+    expect run_command("rescan book -", input: input) == CommandResult {
+      exit_code: 1,
+      stdout: "A1r  no scan\n",
+      stderr: """
+        gatherings: line 1: A1r = 1 doesn't count, since 1 has two labels or more
+        gatherings: line 2: B1r = 1 doesn't count, since 1 has two labels or more
+        gatherings: line 5: A2r = 1 doesn't count, since 1 has two labels or more
+        gatherings: line 6: A1v = 3 doesn't count, since 3 has two labels or more
+        gatherings: line 7: A2v = 3 doesn't count, since 3 has two labels or more
+
+        """,
+    }
+  })
+}
+
 test "draw shows folds, single leaves and losses" with scenarios {
   with_book("pi^1 A^6(-A2, A3+1, A4+^2, A0+1)", () => {
     expect run_command("draw book") == CommandResult {

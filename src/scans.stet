@@ -11,7 +11,12 @@ pub type Scans {
   // The lines that aren't blank or repeats.
   pub readonly listed: List<Line> = [],
   by_page: Map<Page, List<Line>> = Map(),
+  // With the repeats left out, an image has one line for each of its labels.
+  label_counts: Map<Text, Int> = Map(),
 }
+  claim every image: Text {
+    (@label_counts.get(image) else 0) == @listed.count(line => line.entry.image() == image)
+  }
   claim every page: Page {
     (@by_page.get(page) else []) == @listed.filter(line => line.entry.page() == page)
   }
@@ -47,19 +52,34 @@ pub fn Scans.read(list: [u8]) -> Scans {
 
 fn Scans.add(edit self, take line: Line) {
   if line.entry.page() is some(page) { @by_page.get_or_insert(page, []).push(line) }
+  if line.entry.image() is some(image) { @label_counts.increment(image) }
   @listed.push(line)
+}
+
+// Whether one of the listed lines is a scan that counts.
+fn Scans.counts(self, entry: Entry) -> Bool {
+  match entry {
+    :bare(_) => true
+    :named(_, image) => not @has_two_labels(image)
+    :blank | :unreadable => false
+  }
+}
+
+fn Scans.has_two_labels(self, image: Str) -> Bool {
+  @label_counts.get(image) is some(count) and count >= 2
 }
 
 // How many of the page's scans count.
 pub spec fn Scans.scan_count(self, page: Page) -> Int {
-  @listed.count(line => line.entry.page() == page)
+  @listed.count(line => line.entry.page() == page and @counts(line.entry))
 }
 
 // The page's scans that count.
 fn Scans.counted(self, page: Page) -> List<Line> {
   claim result.size == @scan_count(page)
 
-  @by_page.get(page) else []
+  lines = @by_page.get(page) else return []
+  lines.filter(line => @counts(line.entry))
 }
 
 // Says how a page was scanned, as in "no scan" or "line 7".
@@ -84,10 +104,10 @@ pub fn Scans.rescans(self, volume: Book) -> List<Page> {
     volume.gatherings.get(page.signature) is some(bundle) and not bundle.lost.has(page.leaf)
   }
 
-  // **No gaps.** Each surviving page either has a scan or is asked for.
+  // **No gaps.** Each surviving page either has a scan that counts or is asked for.
   claim every page: Page {
     if volume.has_surviving(page) {
-      result.has(page) or any line in @listed { line.entry.page() == page }
+      result.has(page) or any line in @listed { line.entry.page() == page and @counts(line.entry) }
     }
   }
 
@@ -163,16 +183,21 @@ proof fn one_more_line(text: [u8], line: [u8]) {
   if not text.is_empty() { parts_join(text[..text.size - 1], '\n', []) }
 }
 
-// Describes each scan that matches no surviving page.
+// Describes each stray, in the order of the lines.
 pub fn Scans.strays(self, volume: Book) -> List<Text> {
   @listed.filter_map(line => {
-    reason = try why_stray(line.entry, volume)
+    reason = try @why_stray(line.entry, volume)
     printf.replace_control_chars("line {line.number}: {entries.plain_text(line.written)} {reason}")
   })
 }
 
-fn why_stray(entry: Entry, volume: Book) -> Str? {
-  claim (result is none) == (entry.page() is some(named) and volume.has_surviving(named))
+fn Scans.why_stray(self, entry: Entry, volume: Book) -> Text? {
+  claim (result is none)
+    == (@counts(entry) and entry.page() is some(named) and volume.has_surviving(named))
+
+  if entry.image() is some(image) and @has_two_labels(image) {
+    return "doesn't count, since {image} has two labels or more"
+  }
 
   page = entry.page() else return "isn't a label, such as A1r or A1+1v"
   bundle = volume.gatherings.get(page.signature) else return "isn't in the book"
