@@ -1,21 +1,31 @@
 // Reads one line of a list of scans, without looking at the other lines or at the book.
 //
-//     entry = label [ "=" name ]
+//     entry = label [ "=" name ] | "reject" name { word }
 import unicode
 import ./book { Page }
 import ./formula { byte_order_mark }
 
-pub type Entry = blank | bare(Page) | named(Page, image: Text) | unreadable
+pub type Entry =
+  | blank
+  | bare(Page)
+  | named(Page, image: Text)
+  | rejection(image: Text, reason: Text)
+  | unreadable
 
 pub fn Entry.page(self) -> Page? {
   match self {
     :bare(page) | :named(page, _) => page
-    :blank | :unreadable => none
+    :blank | :rejection(_, _) | :unreadable => none
   }
 }
 
+// The image that the line gives a label to.
 pub fn Entry.image(self) -> Str? {
   if self is :named(_, image) { image } else { none }
+}
+
+pub fn Entry.rejects(self, image: Str) -> Bool {
+  self is :rejection(rejected, _) and rejected == image
 }
 
 // Lists may have been joined by `cat`, and then each can begin with a byte-order mark.
@@ -29,7 +39,13 @@ pub fn read(line: [u8]) -> Entry {
 
   text = plain_text(line)
   if text.is_empty() { return :blank }
-  read_scan(text) else :unreadable
+  read_rejection(text) else read_scan(text) else :unreadable
+}
+
+fn read_rejection(text: Str) -> Entry? {
+  words = unicode.words(text)
+  ["reject", name, ..] = words else return none
+  if is_name(name) { :rejection(name, words[2..].join(" ")) } else { none }
 }
 
 fn read_scan(text: Str) -> Entry? {

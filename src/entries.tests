@@ -11,6 +11,7 @@ test "a scan may have its image's name" {
 test "a name is kept exactly" {
   name = each("7.TIF", "retakes/[7].tif", "caf\u{e9}", "cafe\u{301}", "caf\u{fffd}", "reject")
   expect read("A1r = {name}") == :named(a1r, name)
+  expect read("reject {name}") == :rejection(name, "")
 }
 
 test "a name is one word without = or control characters" {
@@ -22,8 +23,23 @@ test "a name needs a label and an =" {
   expect read(each("= 7.tif", "cover = 7.tif", "A1 r = 7.tif", "A1r 7.tif")) == :unreadable
 }
 
+test "a rejection's reason has its spaces tidied" {
+  expect read("reject\u{a0}7.tif \t out \u{2009}of\tfocus ") == :rejection("7.tif", "out of focus")
+  expect read("reject A1r = 7.tif") == :rejection("A1r", "= 7.tif")
+}
+
+test "a rejection needs its word and a name" {
+  expect read(each("reject", "reject = 7", "reject a=b", "reject \u{1b}", "Reject 7", "rejected 7"))
+    == :unreadable
+}
+
+test "a gathering may be signed reject" {
+  expect read("reject1r = 7.tif") == :named(Page { ..a1r, signature: "reject" }, "7.tif")
+}
+
 test "a line that isn't UTF-8 can't be read" {
   // The last would be UTF-8 without the byte-order mark in its middle.
   bad = each<List<u8>>([0xe9], [0xc3], [0xc3, 0xef, 0xbb, 0xbf, 0xa9])
   expect read(concat(["A1r = caf", bad])) == :unreadable
+  expect read(concat(["reject 7.tif caf", bad])) == :unreadable
 }

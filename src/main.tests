@@ -389,6 +389,76 @@ test "no line of an image with two labels counts, and each is named once" with s
   })
 }
 
+test "a retake counts in place of a rejected image" with scenarios {
+  with_book("A^2\n", () => {
+    write_file(
+      "scans",
+      """
+        A1r = 1.tif
+        A1v = 2.tif
+        A1r = 1.tif
+        A2r = 3.tif
+        reject 2.tif glare
+        reject 3.tif
+        A2r = 7.tif
+        A2v = 4.tif
+        A2v = 8.tif
+        A2v = 9.tif
+        reject 8.tif
+
+        """,
+    )
+    expect run_command("draw book scans") == CommandResult {
+      stdout: """
+        Gathering A
+        ┌───── A1  with A2  front: line 1  back: rejected (2.tif: glare)
+        └───── A2  with A1  front: line 7  back: 2 scans (lines 8, 10)
+
+        """,
+    }
+  })
+}
+
+test "the scans of a rejected image are never strays" with scenarios {
+  with_book("A^2(-A2)\n", () => {
+    write_file(
+      "scans",
+      """
+        A1r = 1.tif
+        A1v = 2.tif
+        A2r = 3.tif
+        B1r = 4.tif
+        A1v = 3.tif
+        reject 3.tif only a stub
+        reject 4.tif another book
+
+        """,
+    )
+    expect run_command("rescan book scans") == CommandResult {}
+  })
+}
+
+test "rejecting a name that no scan has is one stray" with scenarios {
+  with_book("A^1\n", () => {
+    write_file(
+      "scans",
+      "A1r = 1.tif\nA1v = 2.tif\nreject 02.tif blurred\n" + each("", "reject 02.tif"),
+    )
+    expect run_command("rescan book scans") == CommandResult {
+      exit_code: 1,
+      stderr: "gatherings: line 3: reject 02.tif blurred rejects nothing, "
+        + "since no scan has 02.tif as its name\n",
+    }
+  })
+}
+
+test "a control character in a reason rejects the image, but isn't printed" with scenarios {
+  with_book("A^1", () => {
+    expect run_command("rescan book -", input: "A1r = 1\nA1v\nreject 1 \u{1b}[2J\n")
+      == CommandResult { exit_code: 1, stdout: "A1r  rejected (1: \u{fffd}[2J)\n" }
+  })
+}
+
 test "draw shows folds, single leaves and losses" with scenarios {
   with_book("pi^1 A^6(-A2, A3+1, A4+^2, A0+1)", () => {
     expect run_command("draw book") == CommandResult {

@@ -13,7 +13,12 @@ pub type Scans {
   by_page: Map<Page, List<Line>> = Map(),
   // With the repeats left out, an image has one line for each of its labels.
   label_counts: Map<Text, Int> = Map(),
+  // Why each image was rejected, which is empty if no reason was given.
+  reasons: Map<Text, Text> = Map(),
 }
+  claim every image: Text {
+    @reasons.has(image) == @listed.any(line => line.entry.rejects(image))
+  }
   claim every image: Text {
     (@label_counts.get(image) else 0) == @listed.count(line => line.entry.image() == image)
   }
@@ -41,6 +46,7 @@ pub fn Scans.read(list: [u8]) -> Scans {
     is_ignored = match entry {
       :blank => true
       :named(_, _) => not seen.add(entry)
+      :rejection(image, _) => scans.reasons.has(image)
       :bare(_) | :unreadable => false
     }
 
@@ -53,6 +59,7 @@ pub fn Scans.read(list: [u8]) -> Scans {
 fn Scans.add(edit self, take line: Line) {
   if line.entry.page() is some(page) { @by_page.get_or_insert(page, []).push(line) }
   if line.entry.image() is some(image) { @label_counts.increment(image) }
+  if line.entry is :rejection(image, reason) { @reasons[image] = reason }
   @listed.push(line)
 }
 
@@ -60,8 +67,8 @@ fn Scans.add(edit self, take line: Line) {
 fn Scans.counts(self, entry: Entry) -> Bool {
   match entry {
     :bare(_) => true
-    :named(_, image) => not @has_two_labels(image)
-    :blank | :unreadable => false
+    :named(_, image) => not @reasons.has(image) and not @has_two_labels(image)
+    :blank | :rejection(_, _) | :unreadable => false
   }
 }
 
@@ -87,10 +94,23 @@ pub fn Scans.status(self, page: Page) -> Text {
   claim not result.has('\n')
 
   match @counted(page) {
-    [] => "no scan"
+    [] => @describe_rejected(page) else "no scan"
     [line] => "line {line.number}"
     several => "{several.size} scans (lines {several.map(line => "{line.number}").join(", ")})"
   }
+}
+
+// Gives the page's rejected images and their reasons, if it has any.
+fn Scans.describe_rejected(self, page: Page) -> Text? {
+  lines = try @by_page.get(page)
+  rejected = lines.filter_map(line => {
+    image = try line.entry.image()
+    reason = try @reasons.get(image)
+    if reason.is_empty() { "{image}" } else { "{image}: {reason}" }
+  })
+
+  if rejected.is_empty() { return none }
+  printf.replace_control_chars("rejected ({rejected.join("; ")})")
 }
 
 // The pages to scan again, in reading order.
@@ -192,11 +212,20 @@ pub fn Scans.strays(self, volume: Book) -> List<Text> {
 }
 
 fn Scans.why_stray(self, entry: Entry, volume: Book) -> Text? {
-  claim (result is none)
-    == (@counts(entry) and entry.page() is some(named) and volume.has_surviving(named))
+  claim (result is none) == match entry {
+    :rejection(image, _) => @listed.any(line => line.entry.image() == image)
+    else => (entry.image() is some(image) and @reasons.has(image))
+      or (@counts(entry) and entry.page() is some(named) and volume.has_surviving(named))
+  }
 
-  if entry.image() is some(image) and @has_two_labels(image) {
-    return "doesn't count, since {image} has two labels or more"
+  if entry is :rejection(image, _) {
+    if @label_counts.has(image) { return none }
+    return "rejects nothing, since no scan has {image} as its name"
+  }
+
+  if entry.image() is some(image) {
+    if @reasons.has(image) { return none }
+    if @has_two_labels(image) { return "doesn't count, since {image} has two labels or more" }
   }
 
   page = entry.page() else return "isn't a label, such as A1r or A1+1v"
