@@ -1,21 +1,24 @@
 // Reads one line of a list of scans, without looking at the other lines or at the book.
 //
-//     entry = label [ "=" name ] | "reject" name { word }
+//     entry = label [ "=" name ] | "[" word { word } "]" "=" name | "reject" name { word }
 import unicode
 import ./book { Page }
 import ./formula { byte_order_mark }
 
+// What an image is of. An extra is of no page, and its words are kept without their brackets.
+pub type Label = page(Page) | extra(Text)
+
 pub type Entry =
   | blank
   | bare(Page)
-  | named(Page, image: Text)
+  | named(Label, image: Text)
   | rejection(image: Text, reason: Text)
   | unreadable
 
 pub fn Entry.page(self) -> Page? {
   match self {
-    :bare(page) | :named(page, _) => page
-    :blank | :rejection(_, _) | :unreadable => none
+    :bare(page) | :named(:page(page), _) => page
+    :blank | :named(:extra(_), _) | :rejection(_, _) | :unreadable => none
   }
 }
 
@@ -52,7 +55,15 @@ fn read_scan(text: Str) -> Entry? {
   (label, some(rest)) = text.cut_last('=') else return :bare(try formula.read_label(text))
   name = unicode.trim(rest)
   if not is_name(name) { return none }
-  :named(try formula.read_label(unicode.trim(label)), name)
+  :named(try read_label(unicode.trim(label)), name)
+}
+
+fn read_label(text: Str) -> Label? {
+  rest = text.strip_prefix("[") else return :page(try formula.read_label(text))
+  inside = try rest.strip_suffix("]")
+  words = unicode.words(inside)
+  if words.is_empty() or inside.has('[') or inside.has(']') { return none }
+  :extra(words.join(" "))
 }
 
 fn is_name(text: Str) -> Bool {

@@ -5,12 +5,12 @@ const a1r = Page { signature: "A", leaf: Leaf { number: 1 }, side: :front }
 test "a scan may have its image's name" {
   expect read("A1r") == :bare(a1r)
   expect read(each("A1r = 7.tif", "A01r=7.tif", " A1r\u{a0}=\t7.tif\u{3000}", "\u{feff}A1r =7.tif"))
-    == :named(a1r, "7.tif")
+    == :named(:page(a1r), "7.tif")
 }
 
 test "a name is kept exactly" {
   name = each("7.TIF", "retakes/[7].tif", "caf\u{e9}", "cafe\u{301}", "caf\u{fffd}", "reject")
-  expect read("A1r = {name}") == :named(a1r, name)
+  expect read("A1r = {name}") == :named(:page(a1r), name)
   expect read("reject {name}") == :rejection(name, "")
 }
 
@@ -21,6 +21,19 @@ test "a name is one word without = or control characters" {
 
 test "a name needs a label and an =" {
   expect read(each("= 7.tif", "cover = 7.tif", "A1 r = 7.tif", "A1r 7.tif")) == :unreadable
+}
+
+test "an extra's label is some words in square brackets" {
+  expect read("[ front \u{a0}\tcover ]=1.tif") == :named(:extra("front cover"), "1.tif")
+  expect read("[scale = 1:1 (cm)] = [1]") == :named(:extra("scale = 1:1 (cm)"), "[1]")
+  expect read("[A1r] = 1.tif") == :named(:extra("A1r"), "1.tif")
+
+  label = each("[]", "[ \u{a0}]", "[a [b]", "[a] b]", "[a] [b]", "[a", "a]", "[", "[a]r")
+  expect read("{label} = 1.tif") == :unreadable
+}
+
+test "an extra needs a name" {
+  expect read(each("[spine]", "[spine] =", "[a=b]", "[spine] 1.tif")) == :unreadable
 }
 
 test "a rejection's reason has its spaces tidied" {
@@ -34,7 +47,7 @@ test "a rejection needs its word and a name" {
 }
 
 test "a gathering may be signed reject" {
-  expect read("reject1r = 7.tif") == :named(Page { ..a1r, signature: "reject" }, "7.tif")
+  expect read("reject1r = 7.tif") == :named(:page(Page { ..a1r, signature: "reject" }), "7.tif")
 }
 
 test "a line that isn't UTF-8 can't be read" {

@@ -459,6 +459,50 @@ test "a control character in a reason rejects the image, but isn't printed" with
   })
 }
 
+test "rescan gives a page's rejected images in the order of their scans" with scenarios {
+  with_book("A^2\n", () => {
+    write_file(
+      "scans",
+      """
+        [front cover] = 00.tif
+        A1r = 01.tif
+        A1v = 02.tif
+        A2r=03.tif
+        reject 13.tif thumb \t in view
+        reject 02.tif out of focus
+        reject 03.tif
+        A2r = 13.tif
+        reject 02.tif too dark
+
+        """,
+    )
+    expect run_command("rescan book scans") == CommandResult {
+      exit_code: 1,
+      stdout: """
+        A1v  rejected (02.tif: out of focus)
+        A2r  rejected (03.tif; 13.tif: thumb in view)
+        A2v  no scan
+
+        """,
+    }
+  })
+}
+
+test "an extra is a stray only if its image has two labels" with scenarios {
+  with_book("A^1", () => {
+    input = "A1r\nA1v\n[a b] = 1\n[a  b] = 1\n[a b] = 2\n[c] = 3\nreject 3\n"
+    expect run_command("rescan book -", input: input) == CommandResult {}
+    expect run_command("rescan book -", input: input + "[A b] = 2\n") == CommandResult {
+      exit_code: 1,
+      stderr: """
+        gatherings: line 5: [a b] = 2 doesn't count, since 2 has two labels or more
+        gatherings: line 8: [A b] = 2 doesn't count, since 2 has two labels or more
+
+        """,
+    }
+  })
+}
+
 test "draw shows folds, single leaves and losses" with scenarios {
   with_book("pi^1 A^6(-A2, A3+1, A4+^2, A0+1)", () => {
     expect run_command("draw book") == CommandResult {

@@ -63,7 +63,7 @@ fn Scans.add(edit self, take line: Line) {
   @listed.push(line)
 }
 
-// Whether one of the listed lines is a scan that counts.
+// Whether one of the listed lines is a scan or an extra that counts.
 fn Scans.counts(self, entry: Entry) -> Bool {
   match entry {
     :bare(_) => true
@@ -214,8 +214,9 @@ pub fn Scans.strays(self, volume: Book) -> List<Text> {
 fn Scans.why_stray(self, entry: Entry, volume: Book) -> Text? {
   claim (result is none) == match entry {
     :rejection(image, _) => @listed.any(line => line.entry.image() == image)
-    else => (entry.image() is some(image) and @reasons.has(image))
-      or (@counts(entry) and entry.page() is some(named) and volume.has_surviving(named))
+    :named(_, image) if @reasons.has(image) => true
+    :named(:extra(_), _) => @counts(entry)
+    else => @counts(entry) and entry.page() is some(named) and volume.has_surviving(named)
   }
 
   if entry is :rejection(image, _) {
@@ -228,6 +229,7 @@ fn Scans.why_stray(self, entry: Entry, volume: Book) -> Text? {
     if @has_two_labels(image) { return "doesn't count, since {image} has two labels or more" }
   }
 
+  if entry is :named(:extra(_), _) { return none }
   page = entry.page() else return "isn't a label, such as A1r or A1+1v"
   bundle = volume.gatherings.get(page.signature) else return "isn't in the book"
   if not bundle.leaves.has(page.leaf) { return "isn't in the book" }
