@@ -7,6 +7,7 @@ import ./counts
 import ./drawing
 import ./formula { byte_order_mark }
 import ./gathering { Description }
+import ./page_list
 import ./scans { Scans }
 import ./tidy
 
@@ -37,6 +38,9 @@ spec fn is_made_from(checked: Book, output: [u8]) -> Bool {
     or (any Scans.request_list(_, volume) returned made {
       identical(volume, checked) and output == made
     })
+    or (any page_list.write(volume, _) returned made {
+      identical(volume, checked) and output == made
+    })
     or any tidy.rewrite(_, volume) returned made {
       identical(volume, checked) and output == made + "\n"
     }
@@ -48,6 +52,7 @@ data Options { command: Command }
 type Command =
   | count(formula: cli.File)                          // count the leaves of each gathering
   | draw(formula: cli.File, scans: cli.FileOrDash?)   // draw each gathering's sheets
+  | pages(formula: cli.File, scans: cli.FileOrDash)   // list each page's image
   | rescan(formula: cli.File, scans: cli.FileOrDash)  // list the pages to scan again
   | tidy(formula: cli.File)                           // print the formula in its standard form
 
@@ -107,12 +112,20 @@ fn print_drawing(volume: Book, scanned: Scans?) {
 }
 
 fn rescan(volume: Book, scanned: Scans) -> u8 {
-  requests = scanned.request_list(volume)
-  print(requests)
+  print(scanned.request_list(volume))
+  check_scans(volume, scanned)
+}
 
+fn list_pages(volume: Book, scanned: Scans) -> u8 {
+  print(page_list.write(volume, scanned))
+  check_scans(volume, scanned)
+}
+
+// Names the strays, and returns the exit code.
+fn check_scans(volume: Book, scanned: Scans) -> u8 {
   strays = scanned.strays(volume)
   warn(strays)
-  if requests.is_empty() and strays.is_empty() { 0 } else { 1 }
+  if strays.is_empty() and scanned.rescans(volume).is_empty() { 0 } else { 1 }
 }
 
 fn print_tidied(file: cli.File) {
@@ -126,6 +139,7 @@ fn run(command: Command) -> u8 {
     :count(file) => print(counts.report(read_formula(file).volume.leaf_counts()))
     :draw(file, labels) =>
       print_drawing(read_formula(file).volume, labels.map(list => read_scans(list)))
+    :pages(file, labels) => return list_pages(read_formula(file).volume, read_scans(labels))
     :rescan(file, labels) => return rescan(read_formula(file).volume, read_scans(labels))
     :tidy(file) => print_tidied(file)
   }

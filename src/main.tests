@@ -39,7 +39,8 @@ test "a wrong formula is refused" with scenarios {
 }
 
 const commands: List<Text> = [
-  "count book", "draw book", "draw book scans", "rescan book scans", "tidy book",
+  "count book", "draw book", "draw book scans", "pages book scans", "rescan book scans",
+  "tidy book",
 ]
 
 // With these labels, rescan would have both a page and a stray to report.
@@ -131,14 +132,14 @@ test "nothing is reported when only the old reader refuses the formula" with sce
 
 test "a missing file is named" with scenarios {
   with_book("A^2", () => {
-    expect run_command(each("count x", "draw book x", "rescan book x"))
+    expect run_command(each("count x", "draw book x", "pages book x", "rescan book x"))
       == CommandResult { exit_code: 2, stderr: "gatherings: x: no such file or folder\n" }
   })
 }
 
 test "a wrong command line is refused" with scenarios {
   with_book("A^2", () => {
-    outcome = run_command(each("weigh book", "count", "rescan book"))
+    outcome = run_command(each("weigh book", "count", "pages book", "rescan book"))
     expect (outcome.exit_code, outcome.stdout) == (2, "")
   })
 }
@@ -290,7 +291,7 @@ test "how lists were saved and joined makes no difference" (lists: [SavedList; 3
   }
 
   with_book("A^2(-A2)", () => {
-    for command in ["rescan book -", "draw book -"] {
+    for command in ["rescan book -", "draw book -", "pages book -"] {
       expect run_command(command, input: joined) == run_command(command, input: plain)
     }
   })
@@ -311,7 +312,7 @@ test "a list is refused just when it has the signs of UTF-16" (pieces: List<Piec
   is_marked = pieces.first() is some(:little_endian_mark | :big_endian_mark)
   with_book("A^1", () => {
     write_file("scans", list)
-    for (command, usual_code) in [("draw", 0), ("rescan", 1)] {
+    for (command, usual_code) in [("draw", 0), ("pages", 1), ("rescan", 1)] {
       outcome = run_command("{command} book scans")
       expect run_command("{command} book -", input: list) == outcome
       if is_marked or pieces.has(:zero) {
@@ -331,7 +332,7 @@ test "each command that reads scans names just the strays" (entries: List<Entry>
   }
 
   with_book("A^2(-A2)", () => {
-    for command in ["rescan book -", "draw book -"] {
+    for command in ["rescan book -", "draw book -", "pages book -"] {
       outcome = run_command(command, input: entries.map(entry => entry.written).join("\n"))
       named = outcome.stderr.lines().map(line => "{line.cut_text(" is").0}")
       expect named == strays.map(stray => "gatherings: {stray}")
@@ -500,6 +501,94 @@ test "an extra is a stray only if its image has two labels" with scenarios {
 
         """,
     }
+  })
+}
+
+test "pages lists each surviving page's image, and then the extras" with scenarios {
+  with_book("pi^1 A^2(A1+1, -A1)\n", () => {
+    write_file(
+      "scans",
+      """
+        [ front  cover ] = 00.tif
+        [target] = t1.tif
+        pi1r = 01.tif
+        pi1v = 02.tif
+        A1+1r = 03.tif
+        A1+1v = 04.tif
+        A2r = 05.tif
+        A2v = 06.tif
+        reject 03.tif cropped
+        [target] = t2.tif
+        A1+1r = retakes/03.tif
+        [target] = t1.tif
+
+        """,
+    )
+    expect run_command("pages book scans") == CommandResult {
+      stdout: """
+        1\tpi1r\t01.tif
+        2\tpi1v\t02.tif
+        3\tA1+1r\tretakes/03.tif
+        4\tA1+1v\t04.tif
+        5\tA2r\t05.tif
+        6\tA2v\t06.tif
+        extra\t[front cover]\t00.tif
+        extra\t[target]\tt1.tif
+        extra\t[target]\tt2.tif
+
+        """,
+    }
+  })
+}
+
+test "pages prints the whole list when some need rescanning" with scenarios {
+  with_book("A^2\n", () => {
+    input = "A2v = d.tif\n\nA1r\nA1v = b.tif\nA1v\nA02v = d.tif\n[spine] = s.tif\nreject s.tif\n"
+    expect run_command("pages book -", input: input) == CommandResult {
+      exit_code: 1,
+      stdout: """
+        1\tA1r\tline 3
+        2\tA1v\tneeds rescanning
+        3\tA2r\tneeds rescanning
+        4\tA2v\td.tif
+
+        """,
+    }
+  })
+}
+
+test "pages gives no image that has two labels" with scenarios {
+  with_book("A^2\n", () => {
+    write_file(
+      "scans",
+      """
+        A1r = 1.tif
+        A1v = 1.tif
+        A2r = 3.tif
+        [cover] = 3.tif
+        A2v = 4.tif
+        A1v = 1.TIF
+        B1r = 4.tif
+
+        """,
+    )
+    outcome = run_command("pages book scans")
+    expect outcome.exit_code == 1
+    expect outcome.stdout == """
+      1\tA1r\tneeds rescanning
+      2\tA1v\t1.TIF
+      3\tA2r\tneeds rescanning
+      4\tA2v\tneeds rescanning
+
+      """
+    expect outcome.stderr.count("two labels") == 6
+  })
+}
+
+test "pages prints a name exactly, and a label without its control characters" with scenarios {
+  with_book("A^1(-A1)", () => {
+    expect run_command("pages book -", input: "[a\u{1b}\tb] = \u{200f}7.tif\n")
+      == CommandResult { stdout: "extra\t[a\u{fffd} b]\t\u{200f}7.tif\n" }
   })
 }
 

@@ -64,7 +64,7 @@ fn Scans.add(edit self, take line: Line) {
 }
 
 // Whether one of the listed lines is a scan or an extra that counts.
-fn Scans.counts(self, entry: Entry) -> Bool {
+pub fn Scans.counts(self, entry: Entry) -> Bool {
   match entry {
     :bare(_) => true
     :named(_, image) => not @reasons.has(image) and not @has_two_labels(image)
@@ -82,7 +82,7 @@ pub spec fn Scans.scan_count(self, page: Page) -> Int {
 }
 
 // The page's scans that count.
-fn Scans.counted(self, page: Page) -> List<Line> {
+pub fn Scans.counted(self, page: Page) -> List<Line> {
   claim result.size == @scan_count(page)
 
   lines = @by_page.get(page) else return []
