@@ -669,3 +669,132 @@ test "a book may be just at both limits" with scenarios {
     expect run_command("tidy book") == CommandResult { stdout: "A-2Q^500 2R^498(2R1+^2)\n" }
   })
 }
+
+// A plain model of which scans count, written from the rules. Its book is A^2(-A2).
+table Subject | label: Str      | respelled: Str {
+  front       | "A1r"           | "A01r"
+  back        | "A1v"           | "A001v"
+  lost        | "A2r"           | "A02r"
+  elsewhere   | "B1r"           | "B01r"
+  cover       | "[front cover]" | "[ front\u{a0}\tcover]"
+  spine       | "[spine]"       | "[spine ]"
+}
+
+type Image = a | b | c | d | e
+
+table Reason | written: Str   | shown: Str {
+  unsaid     | ""             | ""
+  glare      | " glare"       | ": glare"
+  dark       | "\ttoo  dark " | ": too dark"
+}
+
+type Step = bare(Subject) | named(Subject, Image, is_respelled: Bool) | reject(Image, Reason) | gap
+
+fn Step.written(self) -> Text {
+  match self {
+    :bare(subject) => subject.label
+    :named(subject, image, false) => "{subject.label} = {image.name}"
+    :named(subject, image, true) => "{subject.respelled}={image.name}"
+    :reject(image, reason) => "reject {image.name}{reason.written}"
+    :gap => ""
+  }
+}
+
+fn Step.repeats(self, earlier: Step) -> Bool {
+  match (self, earlier) {
+    (:named(subject, image, _), :named(other, name, _)) => subject == other and image == name
+    (:reject(image, _), :reject(name, _)) => image == name
+    else => false
+  }
+}
+
+// `given` is what pages would print for the image. A stray has some words from its message.
+data Counted { line: Int, subject: Subject, given: Text }
+
+data Model {
+  counted: List<Counted> = [],
+  rejected: List<(Subject, Text)> = [],
+  strays: List<(Int, Text)> = [],
+}
+
+fn Model.of(steps: [Step]) -> Model {
+  var model = Model {}
+  for at, step in steps {
+    line = at + 1
+    if steps[..at].any(earlier => step.repeats(earlier)) { continue }
+    match step {
+      :gap => {}
+      :bare(:cover | :spine) => model.strays.push((line, "isn't a label"))
+      :bare(subject) => model.add(Counted { line, subject, given: "line {line}" })
+      :reject(image, _) => if not steps.any(
+        other => other is :named(_, name, _) and name == image
+      ) {
+        model.strays.push((line, "no scan has {image.name}"))
+      }
+      :named(subject, image, _) => {
+        rejection = steps.first_where(other => other is :reject(name, _) and name == image)
+        if rejection is some(:reject(_, reason)) {
+          model.rejected.push((subject, "{image.name}{reason.shown}"))
+        } else if steps.any(
+          other => other is :named(of, name, _) and name == image and of != subject
+        ) {
+          model.strays.push((line, "{image.name} has two labels"))
+        } else {
+          model.add(Counted { line, subject, given: image.name })
+        }
+      }
+    }
+  }
+
+  model
+}
+
+fn Model.add(edit self, take scan: Counted) {
+  match scan.subject {
+    :lost => @strays.push((scan.line, "recorded as lost"))
+    :elsewhere => @strays.push((scan.line, "isn't in the book"))
+    :front | :back | :cover | :spine => @counted.push(scan)
+  }
+}
+
+fn Model.status(self, page: Subject) -> Text {
+  lines = @counted.filter(scan => scan.subject == page).map(scan => "{scan.line}")
+  rejected = @rejected.filter(image => image.0 == page).map(image => image.1)
+  if lines.size > 1 { return "{lines.size} scans (lines {lines.join(", ")})" }
+  if lines.size == 1 { return "line {lines[0]}" }
+  if rejected.is_empty() { "no scan" } else { "rejected ({rejected.join("; ")})" }
+}
+
+test "each command counts the scans that the model does" (steps: List<Step>) with scenarios {
+  model = Model.of(steps)
+  var requests = "", pages = ""
+  for at, page in [Subject.front, :back] {
+    own = model.counted.filter(scan => scan.subject == page)
+    if own.size != 1 { requests.add("{page.label}  {model.status(page)}\n") }
+    given: Text = if own is [only] { only.given } else { "needs rescanning" }
+    pages.add("{at + 1}\t{page.label}\t{given}\n")
+  }
+
+  for scan in model.counted {
+    if scan.subject is :cover | :spine { pages.add("extra\t{scan.subject.label}\t{scan.given}\n") }
+  }
+
+  with_book("A^2(-A2)", () => {
+    write_file("scans", steps.map(step => step.written()).join("\n"))
+    outcome = run_command("rescan book scans")
+    expect outcome.stdout == requests
+    expect outcome.exit_code == if requests.is_empty() and model.strays.is_empty() { 0 } else { 1 }
+
+    messages = outcome.stderr.lines()
+    expect messages.size == model.strays.size
+    for at, (line, words) in model.strays {
+      expect messages[at].starts_with("gatherings: line {line}: ") and messages[at].contains(words)
+    }
+
+    expect run_command("pages book scans") == CommandResult { ..outcome, stdout: pages }
+
+    drawn = run_command("draw book scans")
+    expect (drawn.exit_code, drawn.stderr) == (0, outcome.stderr)
+    expect drawn.stdout.contains("front: {model.status(:front)}  back: {model.status(:back)}\n")
+  })
+}
