@@ -9,7 +9,9 @@ every = [f"{n if n > 1 else ''}{c}" for n in range(1, 1001) for c in "ABCDEFGHIK
 
 
 def lines(exit_code, *arguments):
-    done = subprocess.run([os.environ["PROGRAM"], *arguments], capture_output=True, encoding="utf-8")
+    # A command takes under a second. One that searched the list for each line would take minutes.
+    command = [os.environ["PROGRAM"], *arguments]
+    done = subprocess.run(command, capture_output=True, encoding="utf-8", timeout=30)
     assert (done.returncode, done.stderr) == (exit_code, ""), (arguments, done.stderr)
     return done.stdout.splitlines()
 
@@ -29,3 +31,18 @@ for count, size in [(2000, 8), (40, 498)]:
     assert [line.split()[0] for line in lines(1, "rescan", "book", "scans")] == labels[::100]
     assert sum("front:" in line for line in lines(0, "draw", "book", "scans")) == 20000 - count
     assert lines(0, "tidy", "book") == [f"A-{signatures[-1]}^{size}({', '.join(notes)})"]
+
+    # Each page is scanned and rejected, and then retaken.
+    first = [f"{label} = {at}.tif\nreject {at}.tif out of focus\n" for at, label in enumerate(labels)]
+    Path("scans").write_text("".join(first))
+    assert [line.split(maxsplit=1) for line in lines(1, "rescan", "book", "scans")] == [
+        [label, f"rejected ({at}.tif: out of focus)"] for at, label in enumerate(labels)
+    ]
+
+    retakes = [f"{label} = retakes/{at}.tif\n" for at, label in enumerate(labels)]
+    Path("scans").write_text("".join(first + retakes))
+    assert lines(0, "rescan", "book", "scans") == []
+    assert sum(line.count(": line ") for line in lines(0, "draw", "book", "scans")) == len(labels)
+    assert lines(0, "pages", "book", "scans") == [
+        f"{at + 1}\t{label}\tretakes/{at}.tif" for at, label in enumerate(labels)
+    ]
