@@ -16,9 +16,7 @@ pub type Scans {
   // Why each image was rejected, which is empty if no reason was given.
   reasons: Map<Text, Text> = Map(),
 }
-  claim every image: Text {
-    @reasons.has(image) == @listed.any(line => line.entry.rejects(image))
-  }
+  claim every image: Text { @reasons.has(image) == @is_rejected(image) }
   claim every image: Text {
     (@label_counts.get(image) else 0) == @listed.count(line => line.entry.image() == image)
   }
@@ -33,15 +31,50 @@ pub fn looks_like_utf16(list: [u8]) -> Bool {
 
 pub fn with_lf_endings(list: [u8]) -> List<u8> { list.replace("\r\n", "\n").replace("\r", "\n") }
 
+// How many of the lines are read as this entry.
+spec fn times_written(lines: [[u8]], entry: Entry) -> Int {
+  lines.count(written => entries.read(written) == entry)
+}
+
 pub fn Scans.read(list: [u8]) -> Scans {
   // No bare label is skipped or counted twice, and none is made up.
   claim every page: Page {
     result.listed.count(line => line.entry == :bare(page))
-      == list.lines().count(written => entries.read(written) == :bare(page))
+      == times_written(list.lines(), :bare(page))
+  }
+
+  // **Repeats are ignored,** and no other named scan or extra is. None is made up.
+  claim every entry: Entry {
+    if entry is :named(_, _) {
+      result.listed.count(line => line.entry == entry) == min(times_written(list.lines(), entry), 1)
+    }
+  }
+
+  // An image is rejected just when some line rejects it, wherever that is.
+  claim every image: Text {
+    result.is_rejected(image)
+      == any written in list.lines() { entries.read(written).rejects(image) }
   }
 
   var scans = Scans {}, seen = Set<Entry>()
   for index, written in list.lines() {
+    invariant every page: Page {
+      scans.listed.count(line => line.entry == :bare(page))
+        == times_written(list.lines()[..index], :bare(page))
+    }
+
+    invariant every named: Entry {
+      if named is :named(_, _) {
+        seen.has(named) == (times_written(list.lines()[..index], named) > 0)
+          and scans.listed.count(line => line.entry == named) == if seen.has(named) { 1 } else { 0 }
+      }
+    }
+
+    invariant every image: Text {
+      scans.reasons.has(image)
+        == any done in list.lines()[..index] { entries.read(done).rejects(image) }
+    }
+
     entry = entries.read(written)
     is_ignored = match entry {
       :blank => true
@@ -63,30 +96,59 @@ fn Scans.add(edit self, take line: Line) {
   @listed.push(line)
 }
 
+pub spec fn Scans.is_rejected(self, image: Str) -> Bool {
+  any line in @listed { line.entry.rejects(image) }
+}
+
 // Whether one of the listed lines is a scan or an extra that counts.
 pub fn Scans.counts(self, entry: Entry) -> Bool {
+  claim result == match entry {
+    :bare(_) => true
+    :named(_, image) =>
+      not @is_rejected(image) and @listed.count(line => line.entry.image() == image) <= 1
+    else => false
+  }
+
   match entry {
     :bare(_) => true
-    :named(_, image) => not @reasons.has(image) and not @has_two_labels(image)
+    :named(_, image) => not @reasons.has(image) and @label_count(image) <= 1
     :blank | :rejection(_, _) | :unreadable => false
   }
 }
 
-fn Scans.has_two_labels(self, image: Str) -> Bool {
-  @label_counts.get(image) is some(count) and count >= 2
-}
+fn Scans.label_count(self, image: Str) -> Int { @label_counts.get(image) else 0 }
 
 // How many of the page's scans count.
 pub spec fn Scans.scan_count(self, page: Page) -> Int {
   @listed.count(line => line.entry.page() == page and @counts(line.entry))
 }
 
+pub proof fn bare_labels_all_count(scans: Scans, page: Page) {
+  require every line in scans.listed { line.entry is not :named(_, _) }
+
+  // **As before.** In a list with no names, each line with a page's label counts for that page.
+  claim scans.scan_count(page) == scans.listed.count(line => line.entry == :bare(page))
+}
+
 // The page's scans that count.
 pub fn Scans.counted(self, page: Page) -> List<Line> {
   claim result.size == @scan_count(page)
+  claim every line in result {
+    @listed.has(line) and line.entry.page() == page and @counts(line.entry)
+  }
 
   lines = @by_page.get(page) else return []
+  proof count_in_two_steps(self, @listed, page)
   lines.filter(line => @counts(line.entry))
+}
+
+proof fn count_in_two_steps(scans: Scans, lines: [Line], page: Page) {
+  claim lines
+      .filter(line => line.entry.page() == page)
+      .filter(line => scans.counts(line.entry)).size
+    == lines.count(line => line.entry.page() == page and scans.counts(line.entry))
+
+  if lines.size > 0 { count_in_two_steps(scans, lines[..lines.size - 1], page) }
 }
 
 // Says how a page was scanned, as in "no scan" or "line 7".
@@ -220,13 +282,13 @@ fn Scans.why_stray(self, entry: Entry, volume: Book) -> Text? {
   }
 
   if entry is :rejection(image, _) {
-    if @label_counts.has(image) { return none }
+    if @label_count(image) > 0 { return none }
     return "rejects nothing, since no scan has {image} as its name"
   }
 
   if entry.image() is some(image) {
     if @reasons.has(image) { return none }
-    if @has_two_labels(image) { return "doesn't count, since {image} has two labels or more" }
+    if @label_count(image) >= 2 { return "doesn't count, since {image} has two labels or more" }
   }
 
   if entry is :named(:extra(_), _) { return none }
