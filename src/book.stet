@@ -75,6 +75,7 @@ pub fn Book.of(descriptions: [Description]) -> Book {
     // The book so far is possible, and the rest can only add to it. These save a long search.
     invariant is_possible(descriptions[..at])
 
+    // So a book that passes the limit here would pass it in the end.
     prove leaves + description.leaf_count() <= descriptions.sum(each => each.leaf_count())
 
     signature = description.signature

@@ -27,7 +27,7 @@ pub fn Entry.image(self) -> Str? {
   if self is :named(_, image) { image } else { none }
 }
 
-pub fn Entry.rejects(self, image: Str) -> Bool {
+pub spec fn Entry.rejects(self, image: Str) -> Bool {
   self is :rejection(rejected, _) and rejected == image
 }
 
