@@ -1,8 +1,8 @@
 # Gatherings
 
 Reads the formula for an old book's gatherings, works out which leaves share a sheet, and lists the
-pages that need rescanning. It replaces the reader in python/formulas.py, and checks that module's
-leaf counts against its own on every run.
+pages that need rescanning, and each page's image. It replaces the reader in python/formulas.py, and
+checks that module's leaf counts against its own on every run.
 
 Build it with `stet build`, which needs Python 3.11 and a C compiler. That writes tmp/main, and the
 folder tmp/main.foreign, which has to stay beside it.
@@ -46,8 +46,8 @@ and notes sorted.
 
 | Exit code | Meaning |
 |-|-|
-| 0 | Done. For `rescan`, the scans match the book exactly |
-| 1 | `rescan` listed pages, or found stray labels |
+| 0 | Done. For `rescan` and `pages`, the scans match the book exactly |
+| 1 | `rescan` or `pages` found strays, or pages that need rescanning. The whole list is still printed |
 | 2 | The command line, a file or the formula is wrong |
 | 3 | The Python module disagrees with the command, so no result is printed |
 | 4 | The output couldn't be written |
@@ -86,13 +86,59 @@ count, lost or not. Anything larger is refused at once, by every command and by 
 
 ## Scans
 
-The list is UTF-8 text with one label on each line, and `-` reads it from standard input. Lines end
+The list is UTF-8 text with one entry on each line, and `-` reads it from standard input. Lines end
 in LF, CR LF or CR, in any mix. A list that has a zero byte anywhere, or begins with a UTF-16
-byte-order mark, is refused: save it as UTF-8. Any other label that isn't UTF-8 is just a stray.
+byte-order mark, is refused: save it as UTF-8. Any other line that isn't UTF-8 is just a stray.
 
-A label is a leaf's name with `r` for its front or `v` for its back, as in `B2v` or `B1+1r`. A
-surviving page needs rescanning unless it has exactly one scan. A *stray* label can't be read, isn't
-in the book, or is on a lost leaf. `draw` and `rescan` name strays on standard error.
+| Write | For |
+|-|-|
+| `A1r` | A scan of a page. Its label is a leaf's name with `r` for the front or `v` for the back, as in `B2v` or `B1+1r` |
+| `A1r = 0007.tif` | A scan with its image's name. Spaces around `=` are optional |
+| `[front cover] = 0001.tif` | An *extra*, which is an image of no page. Its label is some words in square brackets, and extras may share one |
+| `reject 0007.tif out of focus` | That image is rejected. The reason is optional |
+
+A name is one word without `=` or control characters, and is compared exactly. In a reason or an
+extra's label, spaces at the ends are dropped, and each run of them inside becomes one space.
+
+These rules say which scans and extras count, and apply in this order:
+
+1. A line that repeats an earlier line's label and name is ignored, and so is a second rejection of
+   a name. A bare label counts each time.
+2. A rejected image doesn't count, wherever its rejection stands, so a retake needs a new name. Its
+   scans are never strays.
+3. If an image has two or more different labels, none of its lines counts, and each is a stray.
+
+A surviving page needs rescanning unless exactly one of its scans counts. A line is also a *stray*
+if it can't be read, its page isn't in the book or is on a lost leaf, or it rejects a name that no
+scan or extra has. `draw`, `pages` and `rescan` name strays on standard error.
+
+### Rejecting, retaking and listing the pages
+
+```console
+$ echo 'A^2' > book
+
+$ printf '%s\n' '[front cover] = 1.tif' 'A1r = 2.tif' 'A1v = 3.tif' 'A2r = 4.tif' A2v > scans
+
+$ echo 'reject 3.tif out of focus' >> scans
+
+$ tmp/main rescan book scans
+A1v  rejected (3.tif: out of focus)
+
+$ echo 'A1v = 12.tif' >> scans
+
+$ tmp/main rescan book scans
+
+$ tmp/main pages book scans
+1	A1r	2.tif
+2	A1v	12.tif
+3	A2r	4.tif
+4	A2v	line 5
+extra	[front cover]	1.tif
+```
+
+`pages` prints three fields, separated by tabs, for each surviving page in reading order: its number,
+its label and its image. A scan with no name is given by its line, and a page that `rescan` requests
+has `needs rescanning`. The extras that count follow, in the order of their lines.
 
 ## What's proved
 
@@ -115,31 +161,49 @@ those are. Reading them is only tested.
   new numbers.
 - Each surviving leaf has exactly one front and one back in the list of pages, which has nothing else.
 
-**The rescans.** These start from the page that each line of the scans was read as, and end at the
-text of the list. Reading a label is only tested, and so is that `rescan` goes on to print that text.
+**Which scans count.** These start from what each line of the scans was read as. Reading a line is
+only tested.
+
+- Each bare label counts once for each line that has it, and a label with a name is taken once,
+  however often it's repeated. None is made up.
+- A named scan or an extra counts just when no line rejects its image or gives it another label.
+- So in a list with no names, a page has as many scans as there are lines with its label, as it
+  always did. That the rest of the answer is worded as before is only tested.
+
+**The rescans.** These go on from there, and end at the text of the list. That `rescan` goes on to
+print that text is only tested.
 
 - No two pages have the same label, so a surviving page's label is never a lost page's too.
 - Each line of the list begins with the label of a surviving page, and never with a lost leaf's.
-- A surviving page's label is on the list just when the page has no scan, or several. Each line of
-  the scans counts once, for the page that it was read as.
+- A surviving page's label is on the list just when none of its scans counts, or several do.
+
+**The pages.** These are about the rows that `pages` works out. Writing them out as text, with their
+numbers, is only tested.
+
+- No row has a rejected image, and no two rows have the same name.
+- A row has an image only if the list gives that image the row's label, and no other label.
+- A row needs rescanning just when it's for a page that `rescan` requests.
+- Each surviving page has one row, and no other page has any. Only extras follow them, and none that
+  counts is left out.
 
 **Line endings.** A list is turned into the same bytes whether all its lines end in LF, in CR LF or
 in CR, and the endings never decide whether it's taken for UTF-16. Mixed endings are only tested,
-and so is that the commands go on to read their labels from those bytes.
+and so is that the commands go on to read their lines from those bytes.
 
 **The two readers.** Their counts are compared on every run, since nothing is proved of the Python
 module. It's proved that no command gets around that comparison:
 
-- A result is printed, or stray labels are listed, only after the readers have agreed on the text of
+- A result is printed, or strays are listed, only after the readers have agreed on the text of
   a file that was read. The result is made from the book that this text gives, and from no other.
 - The comparison fails only if the old reader refuses the formula or counts differently.
 
 **Also checked on every run:** what `tidy` prints reads back as the same book.
 
-**Only tested:** reading formulas and labels, which texts aren't formulas, that reading stops only
-past 20000 gatherings, that a refusal is quick, which lists are taken for UTF-16, counting a book's
-leaves, that each command opens the files it was given, that every stray is named, the order of
-pages, what a line of the list says after its label, the drawing, the table of counts, the messages,
-the exit codes and the Python module.
+**Only tested:** reading formulas and the lines of the scans, which texts aren't formulas, that
+reading stops only past 20000 gatherings, that a refusal is quick, which lists are taken for UTF-16,
+counting a book's leaves, that each command opens the files it was given, that every stray is named,
+the order of pages and of extras, line numbers, what a line of `rescan` says after its label, the
+drawing, the table of counts, the messages, the exit codes and the Python module.
 
-On a book of 20000 leaves, each command takes under a second, whatever the size of its gatherings.
+On a book of 20000 leaves, each command takes under a second, whatever the size of its gatherings,
+and even if every page was rejected once and retaken.
