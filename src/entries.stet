@@ -16,6 +16,10 @@ pub type Entry =
   | unreadable
 
 pub fn Entry.page(self) -> Page? {
+  claim every page: Page {
+    (result == page) == (self == :bare(page) or (self is :named(label, _) and label == :page(page)))
+  }
+
   match self {
     :bare(page) | :named(:page(page), _) => page
     :blank | :named(:extra(_), _) | :rejection(_, _) | :unreadable => none

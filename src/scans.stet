@@ -1,7 +1,7 @@
 // Matches a list of scan labels to a book's pages.
 import printf
 import ./book { Book, Page }
-import ./entries { Entry }
+import ./entries { Entry, Label }
 import ./labels { spelling }
 import ./signatures { is_signature }
 
@@ -16,6 +16,9 @@ pub type Scans {
   // Why each image was rejected, which is empty if no reason was given.
   reasons: Map<Text, Text> = Map(),
 }
+  claim every entry: Entry {
+    if entry is :named(_, _) { @listed.count(line => line.entry == entry) <= 1 }
+  }
   claim every image: Text { @reasons.has(image) == @is_rejected(image) }
   claim every image: Text {
     (@label_counts.get(image) else 0) == @listed.count(line => line.entry.image() == image)
@@ -90,6 +93,10 @@ pub fn Scans.read(list: [u8]) -> Scans {
 }
 
 fn Scans.add(edit self, take line: Line) {
+  proved require if line.entry is :named(_, _) {
+    @listed.count(earlier => earlier.entry == line.entry) == 0
+  }
+
   if line.entry.page() is some(page) { @by_page.get_or_insert(page, []).push(line) }
   if line.entry.image() is some(image) { @label_counts.increment(image) }
   if line.entry is :rejection(image, reason) { @reasons[image] = reason }
@@ -121,6 +128,16 @@ fn Scans.label_count(self, image: Str) -> Int { @label_counts.get(image) else 0 
 // How many of the page's scans count.
 pub spec fn Scans.scan_count(self, page: Page) -> Int {
   @listed.count(line => line.entry.page() == page and @counts(line.entry))
+}
+
+pub proof fn counts_by_the_rules(scans: Scans, label: Label, image: Text) {
+  require any line in scans.listed { line.entry == :named(label, image) }
+
+  // **No good image is lost.** It counts unless it's rejected, or the list gives it another label.
+  claim scans.counts(:named(label, image))
+    == (not scans.is_rejected(image) and every line in scans.listed {
+      if line.entry is :named(other, name) and name == image { other == label }
+    })
 }
 
 pub proof fn bare_labels_all_count(scans: Scans, page: Page) {
