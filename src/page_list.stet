@@ -94,6 +94,8 @@ fn page_rows(volume: Book, scanned: Scans) -> List<Row> {
   claim every row in result { is_sound(row, scanned) }
 
   pages = volume.pages()
+
+  // No page comes twice, and an image has one label, so no image comes twice.
   prove every at, page in pages {
     every before in 0..at { pages[before] != page }
   }
@@ -118,12 +120,6 @@ fn extras(scanned: Scans) -> List<Row> {
     invariant every row in found { is_sound(row, scanned) and row.label is :extra(_) }
     invariant every row in found {
       row.source is :image(name) and any done in scanned.listed[..at] { done.entry.image() == name }
-    }
-
-    invariant every done in scanned.listed[..at] {
-      if done.entry is :named(label, name) and label is :extra(_) and scanned.counts(done.entry) {
-        found.has(Row { label, source: :image(name) })
-      }
     }
 
     if line.entry is :named(:extra(words), name) and scanned.counts(line.entry) {

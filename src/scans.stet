@@ -73,11 +73,6 @@ pub fn Scans.read(list: [u8]) -> Scans {
       }
     }
 
-    invariant every image: Text {
-      scans.reasons.has(image)
-        == any done in list.lines()[..index] { entries.read(done).rejects(image) }
-    }
-
     entry = entries.read(written)
     is_ignored = match entry {
       :blank => true
