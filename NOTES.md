@@ -22,6 +22,9 @@ None.
 14. `pages` says "needs rescanning" for just the pages that `rescan` requests, and neither lists a
     page of a lost leaf.
 15. A list with no named scans, extras or rejections gets the same answers as in earlier versions.
+16. The formula that `insert` prints has exactly one more leaf than the given one. That leaf is
+    single, and lies directly after LEAF. The same leaves are lost, even if they're renumbered.
+17. Every command accepts the formula that `insert` prints.
 
 ## Other rules
 - A formula is read only as UTF-8. Its spaces are the plain space, tab, CR and LF, so one with a
@@ -44,3 +47,8 @@ None.
 - A stray's message quotes its whole line. A line of no known kind "isn't a label", and is named
   each time that it's repeated.
 - `draw` exits with 0 even if scans are missing or stray.
+- `insert` checks the formula first, then LEAF, then the place, and the limits last. If both limits
+  would be passed, it gives the gathering's.
+- LEAF has no spaces around it. One whose number is too large to read "isn't a leaf", as in a label.
+- A lost single leaf still lies next to the new one, so they share a note.
+- When `insert` renumbers leaves, a second line on standard error says to relabel their scans.
