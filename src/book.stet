@@ -105,6 +105,11 @@ pub fn Book.leaf_counts(self) -> List<LeafCount> {
   })
 }
 
+// A leaf of the book, or the very front of a gathering if the leaf's numbers are both 0.
+pub data Place { signature: Text, leaf: Leaf }
+
+pub fn Place.name(self) -> Text { @leaf.name(@signature) }
+
 pub table Side | letter: Str {
   front        | "r"  // recto
   back         | "v"  // verso

@@ -7,7 +7,7 @@
 //     leaf    = signature number [ "+" number ]
 //     label   = leaf ( "r" | "v" )
 import scan { Scanner }
-import ./book { ImpossibleBook, Page, Side, are_signed, max_book_leaves }
+import ./book { ImpossibleBook, Page, Place, Side, are_signed, max_book_leaves }
 import ./gathering { Description, Insertion, Leaf }
 import ./signatures { Run, Signature }
 
@@ -41,6 +41,14 @@ pub fn read_label(label: Str) -> Page? {
   leaf = read_leaf(edit scanner) catch _ { return none }
   side = try Side.all.first_where(choice => choice.letter == scanner.rest)
   Page { signature: signature.text(), leaf, side }
+}
+
+// Returns the place that a leaf's name stands for, or none if it isn't written as one.
+pub fn read_place(name: Str) -> Place? {
+  var scanner = scan.new(name)
+  signature = read_signature(edit scanner) catch _ { return none }
+  leaf = read_leaf(edit scanner) catch _ { return none }
+  if scanner.is_at_end() { Place { signature: signature.text(), leaf } } else { none }
 }
 
 fn read_run(edit scanner: Scanner, earlier: [Description]) -> List<Description> {

@@ -89,3 +89,12 @@ test "a label that's one edit away is never taken for another page" {
     }
   }
 }
+
+expect read_place("2A04+01") == Place { signature: "2A", leaf: Leaf { number: 4, extra: 1 } }
+expect read_place(each("B0", "B00")) == Place { signature: "B", leaf: Leaf { number: 0 } }
+expect read_place(each("", "B", "4", "B4r", "B4+0", "B4+", "B4+^2", "-B4", "B4 ", "02B4")) is none
+
+test "a leaf's name reads back as that leaf" (number: Size, extra: Size) {
+  place = Place { signature: each("A", "r", "12v", "pi", "**"), leaf: Leaf { number, extra } }
+  expect read_place(place.name()) == place
+}
