@@ -2,11 +2,12 @@
 import cli
 import io
 import system
-import ./book { Book }
+import ./book { Book, Place }
 import ./counts
 import ./drawing
 import ./formula { byte_order_mark }
 import ./gathering { Description }
+import ./new_leaf { Refusal }
 import ./page_list
 import ./scans { Scans }
 import ./tidy
@@ -41,6 +42,9 @@ spec fn is_made_from(checked: Book, output: [u8]) -> Bool {
     or (any page_list.write(volume, _) returned made {
       identical(volume, checked) and output == made
     })
+    or (any new_leaf.write(descriptions, _) returned made {
+      identical(Book.of(descriptions), checked) and output == made + "\n"
+    })
     or any tidy.rewrite(_, volume) returned made {
       identical(volume, checked) and output == made + "\n"
     }
@@ -52,6 +56,7 @@ data Options { command: Command }
 type Command =
   | count(formula: cli.File)                          // count the leaves of each gathering
   | draw(formula: cli.File, scans: cli.FileOrDash?)   // draw each gathering's sheets
+  | insert(formula: cli.File, leaf: cli.AnyText)      // print the formula with a leaf after LEAF
   | pages(formula: cli.File, scans: cli.FileOrDash)   // list each page's image
   | rescan(formula: cli.File, scans: cli.FileOrDash)  // list the pages to scan again
   | tidy(formula: cli.File)                           // print the formula in its standard form
@@ -134,11 +139,26 @@ fn print_tidied(file: cli.File) {
   print("{written}\n")
 }
 
+fn insert_leaf(file: cli.File, name: Str) {
+  reading = read_formula(file)
+  place = formula.read_place(name) else fail bad_input("{name} isn't a leaf, such as B4 or B4+2")
+  written = new_leaf.write(reading.descriptions, place) catch e {
+    fail match e {
+      Refusal(refusal) => bad_input(refusal.message(place))
+      counts.Disagreement(disagreement) => disputed(file, disagreement)
+    }
+  }
+
+  print("{written}\n")
+  warn(new_leaf.labeling(reading.volume, place))
+}
+
 fn run(command: Command) -> u8 {
   match command {
     :count(file) => print(counts.report(read_formula(file).volume.leaf_counts()))
     :draw(file, labels) =>
       print_drawing(read_formula(file).volume, labels.map(list => read_scans(list)))
+    :insert(file, leaf) => insert_leaf(file, leaf.text())
     :pages(file, labels) => return list_pages(read_formula(file).volume, read_scans(labels))
     :rescan(file, labels) => return rescan(read_formula(file).volume, read_scans(labels))
     :tidy(file) => print_tidied(file)

@@ -1,6 +1,6 @@
 // These tests run the real main on a simulated machine.
 import sim
-import server/scenarios { CommandResult, run_command, start_command, write_file }
+import server/scenarios { CommandResult, read_file, run_command, start_command, write_file }
 import ./book { LeafCount }
 import ./old_reader { OldReader }
 
@@ -39,8 +39,8 @@ test "a wrong formula is refused" with scenarios {
 }
 
 const commands: List<Text> = [
-  "count book", "draw book", "draw book scans", "pages book scans", "rescan book scans",
-  "tidy book",
+  "count book", "draw book", "draw book scans", "insert book A1", "pages book scans",
+  "rescan book scans", "tidy book",
 ]
 
 // With these labels, rescan would have both a page and a stray to report.
@@ -132,14 +132,15 @@ test "nothing is reported when only the old reader refuses the formula" with sce
 
 test "a missing file is named" with scenarios {
   with_book("A^2", () => {
-    expect run_command(each("count x", "draw book x", "pages book x", "rescan book x"))
-      == CommandResult { exit_code: 2, stderr: "gatherings: x: no such file or folder\n" }
+    expect run_command(
+      each("count x", "draw book x", "insert x A1", "pages book x", "rescan book x")
+    ) == CommandResult { exit_code: 2, stderr: "gatherings: x: no such file or folder\n" }
   })
 }
 
 test "a wrong command line is refused" with scenarios {
   with_book("A^2", () => {
-    outcome = run_command(each("weigh book", "count", "pages book", "rescan book"))
+    outcome = run_command(each("weigh book", "count", "insert book", "pages book", "rescan book"))
     expect (outcome.exit_code, outcome.stdout) == (2, "")
   })
 }
@@ -667,6 +668,72 @@ test "a folded note keeps two notes of single leaves apart" with scenarios {
 test "a book may be just at both limits" with scenarios {
   with_book("A-Z^500 2A-2Q^500 2R^498(2R1+^2)\n", () => {
     expect run_command("tidy book") == CommandResult { stdout: "A-2Q^500 2R^498(2R1+^2)\n" }
+  })
+}
+
+test "insert prints the new formula, names the new leaf and changes no file" with scenarios {
+  (text, leaf, printed, added) = each(
+    ("A-C^8\n", "B4", "A-C^8(B4+1)\n", "B4+1"),
+    ("pi^1 A^4(-A2, A3+1)\nB^4\n", "A02", "pi^1 A-B^4(A2+1, A3+1, -A2)\n", "A2+1"),
+    ("A^4(A2+1, A2+^2)\n", "A2+3", "A^4(A2+1, A2+^2, A2+1)\n", "A2+4"),
+    ("A^4(A4+^2, A4+1)\n", "A4+3", "A^4(A4+^2, A4+2)\n", "A4+4"),
+  )
+  with_book(text, () => {
+    expect run_command("insert book {leaf}")
+      == CommandResult { stdout: printed, stderr: "gatherings: the new leaf is {added}\n" }
+    expect read_file("book") == text
+  })
+}
+
+test "insert says when the new leaf takes another's name" with scenarios {
+  (text, leaf, printed, added, moved, original) = each(
+    ("A^4(A0+2)\n", "A0", "A^4(A0+3)\n", "A0+1", "A0+2", "A0"),
+    ("A^4(A4+^2, A4+1)\n", "A4+2", "A^4(A4+^2, A4+2)\n", "A4+3", "A4+4", "A4"),
+  )
+  with_book(text, () => {
+    expect run_command("insert book {leaf}") == CommandResult {
+      stdout: printed,
+      stderr: "gatherings: the new leaf is {added}\n"
+        + "gatherings: the old {added} is now {moved}, and so on for any later leaves "
+        + "inserted after {original}, so relabel their scans\n",
+    }
+  })
+}
+
+test "insert refuses what isn't a leaf's name" with scenarios {
+  leaf = each("B4r", "B4+0", "B", "-B4", "B99999999999999999999")
+  with_book("A-B^4(-B4)\n", () => {
+    expect run_command("insert book {leaf}") == CommandResult {
+      exit_code: 2,
+      stderr: "gatherings: {leaf} isn't a leaf, such as B4 or B4+2\n",
+    }
+  })
+}
+
+test "insert refuses a leaf that can't go there" with scenarios {
+  no_room = "there's no room for another leaf"
+  too_thick = "{no_room}: A is too large, since a gathering may have at most 500 leaves"
+  (text, leaf, message) = each(
+    ("A^4(A2+1)\n", "A2+2", "A2+2 isn't in the book"),
+    ("A^4(A2+1)\n", "B0", "B0 isn't in the book"),
+    ("A^4(A2+^4)\n", "A2+3", "a leaf after A2+3 would be inside an inserted sheet"),
+    ("A^498(A1+2) B^2\n", "A7", too_thick),
+    ("A-2R^500", "A7", too_thick),
+    ("*^2 A-2Q^500 2R^498", "*0", "{no_room}: a book may have at most 20000 leaves"),
+  )
+  with_book(text, () => {
+    expect run_command("insert book {leaf}")
+      == CommandResult { exit_code: 2, stderr: "gatherings: {message}\n" }
+  })
+}
+
+test "insert prints nothing if the old module writes another book" with scenarios {
+  with_book("A^2", () => {
+    OldReader.write_formula.answer_next("A^2(A2+1)")
+    expect run_command("insert book A1") == CommandResult {
+      exit_code: 3,
+      stderr: "gatherings: book: the old module's formula isn't the same book: A^2(A2+1)\n",
+    }
   })
 }
 

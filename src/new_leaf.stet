@@ -20,8 +20,23 @@ pub fn write(descriptions: [Description], place: Place) -> Text {
   tidy.rewrite(amended, volume)
 }
 
+// Says what to label the new leaf's scans with, and whether that name was another leaf's.
+pub fn labeling(volume: Book, place: Place) -> List<Text> {
+  Place { signature, leaf } = place
+  added = behind(leaf)
+  var messages: List<Text> = ["the new leaf is {added.name(signature)}"]
+  if volume.gatherings[signature].leaves.has(added) {
+    messages.push(
+      "the old {added.name(signature)} is now {behind(added).name(signature)}, and so on for any "
+        + "later leaves inserted after {signature}{leaf.number}, so relabel their scans"
+    )
+  }
+
+  messages
+}
+
 // What a leaf that's inserted directly after this one is called.
-pub fn behind(leaf: Leaf) -> Leaf { Leaf { ..leaf, extra: leaf.extra + 1 } }
+fn behind(leaf: Leaf) -> Leaf { Leaf { ..leaf, extra: leaf.extra + 1 } }
 
 fn add_to_book(descriptions: [Description], place: Place) -> List<Description> {
   at = descriptions.find_where(description => description.signature == place.signature)
