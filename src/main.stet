@@ -15,23 +15,31 @@ import ./tidy
 // **Counts first.** No result is printed until the two readers have agreed.
 claim before io.write_stdout(_) { counts.check returned _ }
 
-// The two readers are given the same formula, which is the one in the file.
-claim before counts.check(volume, text) {
-  identical(volume, Book.of(formula.read(text)))
-    and any io.read_text(_, _) returned contents { text == contents.trim_prefix(byte_order_mark) }
-}
+// The two readers are given the same formula.
+claim before counts.check(volume, text) { identical(volume, Book.of(formula.read(text))) }
 
-// **The same book.** All that's printed was made from the book that they agreed on.
+// **The same book.** All that's printed was made from the book that they agreed on, in the file.
 claim before io.write_stdout(output) {
-  any counts.check(checked, _) returned _ { is_made_from(checked, output) }
+  any counts.check(checked, text) returned _ { is_in_file(text) and is_made_from(checked, output) }
 }
 
 claim before Scans.strays(_, volume) {
-  any counts.check(checked, _) returned _ { identical(checked, volume) }
+  any counts.check(checked, text) returned _ { is_in_file(text) and identical(checked, volume) }
+}
+
+// **Every command accepts it.** They've also agreed on the very text that `insert` prints.
+claim before io.write_stdout(output) {
+  if new_leaf.write called {
+    any counts.check(_, text) returned _ { text == output }
+  }
 }
 
 // There's no other way to print a result. The cli functions print --help.
 claim never uses Stdout except [io.write_stdout, cli.read, cli.report]
+
+spec fn is_in_file(text: Str) -> Bool {
+  any io.read_text(_, _) returned contents { text == contents.trim_prefix(byte_order_mark) }
+}
 
 spec fn is_made_from(checked: Book, output: [u8]) -> Bool {
   (any counts.report(rows) returned made { rows == checked.leaf_counts() and output == made })
@@ -81,7 +89,11 @@ data Reading { descriptions: List<Description>, volume: Book }
 
 fn read_formula(file: cli.File) -> Reading {
   contents = io.read_text(file.path()) catch e { fail bad_input(e.unquoted()) }
-  text = contents.trim_prefix(byte_order_mark)
+  accept(file, contents.trim_prefix(byte_order_mark))
+}
+
+// This is all that any command asks of a formula. `file` is only named in messages.
+fn accept(file: cli.File, text: Str) -> Reading {
   descriptions = formula.read(text) catch e {
     fail bad_input("{file}:{e.line}:{e.column}: {e.message}")
   }
@@ -149,7 +161,9 @@ fn insert_leaf(file: cli.File, name: Str) {
     }
   }
 
-  print("{written}\n")
+  output = "{written}\n"
+  _ = accept(file, output)
+  print(output)
   warn(new_leaf.labeling(reading.volume, place))
 }
 

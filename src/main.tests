@@ -737,6 +737,19 @@ test "insert prints nothing if the old module writes another book" with scenario
   })
 }
 
+test "insert prints nothing if the readers disagree about the new formula" with scenarios {
+  given = LeafCount { signature: "A", original: 2, inserted: 0, lost: 0, surviving: 2 }
+  with_book("A^2", () => {
+    OldReader.leaf_counts.answer_next([given])
+    OldReader.leaf_counts.answer_next([given])
+    expect run_command("insert book A1") == CommandResult {
+      exit_code: 3,
+      stderr: "gatherings: book: the old reader counts A as 2 + 0 inserted - 0 lost = 2, "
+        + "but the new one counts A as 2 + 1 inserted - 0 lost = 3\n",
+    }
+  })
+}
+
 // A plain model of which scans count, written from the rules. Its book is A^2(-A2).
 table Subject | label: Str      | respelled: Str {
   front       | "A1r"           | "A01r"
