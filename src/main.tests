@@ -2,6 +2,8 @@
 import sim
 import server/scenarios { CommandResult, read_file, run_command, start_command, write_file }
 import ./book { LeafCount }
+import ./gathering { Insertion }
+import ./helpers { add_leaves }
 import ./old_reader { OldReader }
 
 // Runs a test's commands with this formula in the file "book".
@@ -746,6 +748,80 @@ test "insert prints nothing if the readers disagree about the new formula" with 
       exit_code: 3,
       stderr: "gatherings: book: the old reader counts A as 2 + 0 inserted - 0 lost = 2, "
         + "but the new one counts A as 2 + 1 inserted - 0 lost = 3\n",
+    }
+  })
+}
+
+// A plain model of inserting a leaf, as a stack of paper that knows nothing of notes or numbers.
+// The leaves of one bundle of inserted sheets have the same id.
+type Paper = original | single | folded(id: Int)
+data StackedLeaf { paper: Paper, is_lost: Bool = false }
+
+// The name of the leaf that has just been passed, or A0 if that's none.
+fn last_name(passed: [StackedLeaf]) -> Text {
+  number = passed.count(leaf => leaf.paper == :original)
+  extra = passed.size - 1 - (passed.find_last_where(leaf => leaf.paper == :original) else -1)
+  if extra == 0 { "A{number}" } else { "A{number}+{extra}" }
+}
+
+fn losses_in(stack: [StackedLeaf]) -> List<Text> {
+  var losses = List<Text>()
+  for at, leaf in stack {
+    if leaf.is_lost { losses.push("-{last_name(stack[..=at])}") }
+  }
+
+  losses
+}
+
+fn standard_formula(stack: [StackedLeaf]) -> Text {
+  var notes = List<Text>(), number = 0
+  for alike in stack.chunks_by(leaf => leaf.paper) {
+    match alike[0].paper {
+      :original => number += alike.size
+      :single => notes.push("A{number}+{alike.size}")
+      :folded(_) => notes.push("A{number}+^{alike.size}")
+    }
+  }
+
+  "A^{number}({(notes + losses_in(stack)).join(", ")}) B^4(B1+1, -B1+1)\n"
+}
+
+type Additions = List<(Copies, Copies)> where it.size <= 8
+type Gap = Int where 0 <= it <= 34
+
+test "insert matches a stack of paper" (additions: Additions, lost: List<Bool>, gap: Gap)
+    with scenarios {
+  original = StackedLeaf { paper: :original }
+  var slots: List<List<StackedLeaf>> = [[], [original], [original]], notes = List<Insertion>()
+  for id, (after, sheets) in additions {
+    leaves = max(2 * sheets, 1)
+    add_leaves(edit notes, Insertion { after, leaves, is_folded: sheets > 0 })
+    slots[after].grow_by(leaves, StackedLeaf {
+      paper: if sheets > 0 { :folded(id) } else { :single },
+    })
+  }
+
+  var stack = slots.flat_map(slot => slot)
+  for at, edit leaf in stack { leaf.is_lost = lost.get(at) == true }
+
+  // The given formula isn't tidy, and mixes the notes for different places.
+  written = losses_in(stack).reversed()
+    + notes.map(note => "A{note.after}+{if note.is_folded { "^" } else { "" }}{note.leaves}")
+  text = "A^2{if written.is_empty() { "" } else { "({written.join(",")})" }}\nB^4(-B1+1, B1+1)"
+
+  at = gap % (stack.size + 1)
+  ahead = stack.get(at - 1)?.paper
+  behind = stack.get(at)?.paper
+  grown = stack[..at] + [StackedLeaf { paper: :single }] + stack[at..]
+  with_book(text, () => {
+    outcome = run_command("insert book {last_name(stack[..at])}")
+    if ahead is some(:folded(_)) and ahead == behind {
+      expect (outcome.exit_code, outcome.stdout) == (2, "")
+      expect outcome.stderr.contains("inside an inserted sheet")
+    } else {
+      expect (outcome.exit_code, outcome.stdout) == (0, standard_formula(grown))
+      expect outcome.stderr.starts_with("gatherings: the new leaf is {last_name(grown[..=at])}\n")
+      expect outcome.stderr.contains("relabel") == (behind is some(:single | :folded(_)))
     }
   })
 }
