@@ -8,11 +8,11 @@ from pathlib import Path
 every = [f"{n if n > 1 else ''}{c}" for n in range(1, 1001) for c in "ABCDEFGHIKLMNOPQRSTVXYZ"]
 
 
-def lines(exit_code, *arguments):
+def lines(exit_code, *arguments, stderr=""):
     # A command takes under a second. One that searched the list for each line would take minutes.
     command = [os.environ["PROGRAM"], *arguments]
     done = subprocess.run(command, capture_output=True, encoding="utf-8", timeout=30)
-    assert (done.returncode, done.stderr) == (exit_code, ""), (arguments, done.stderr)
+    assert (done.returncode, done.stderr) == (exit_code, stderr), (arguments, done.stderr)
     return done.stdout.splitlines()
 
 
@@ -46,3 +46,24 @@ for count, size in [(2000, 8), (40, 498)]:
     assert lines(0, "pages", "book", "scans") == [
         f"{at + 1}\t{label}\tretakes/{at}.tif" for at, label in enumerate(labels)
     ]
+
+# The last leaf that a book has room for goes ahead of 497 lost ones, in the last of its gatherings.
+losses = [f"-2R1+{extra}" for extra in range(1, 499)]
+Path("book").write_text(f"A-2Q^500 2R^2(2R1+497, {', '.join(losses[:-1])})")
+labeling = (
+    "gatherings: the new leaf is 2R1+1\n"
+    "gatherings: the old 2R1+1 is now 2R1+2, and so on for any later leaves inserted after 2R1, "
+    "so relabel their scans\n"
+)
+assert lines(0, "insert", "book", "2R1", stderr=labeling) == [
+    f"A-2Q^500 2R^2(2R1+498, {', '.join(losses[1:])})"
+]
+
+# The same goes for a book with as many gatherings as there can be, which is then full.
+Path("book").write_text("A-870M^1")
+[grown] = lines(0, "insert", "book", "870M1", stderr="gatherings: the new leaf is 870M1+1\n")
+assert grown == "A-870M^1(870M1+1)"
+Path("book").write_text(grown)
+assert lines(0, "count", "book")[-1].split() == "all 19999 1 0 20000".split()
+full = "gatherings: there's no room for another leaf: a book may have at most 20000 leaves\n"
+assert lines(2, "insert", "book", "A0", stderr=full) == []
