@@ -38,7 +38,9 @@ pub spec fn is_as_described(bundle: Gathering, description: Description) -> Bool
 }
 
 spec fn is_kept(description: Description, gatherings: Map<Text, Gathering>) -> Bool {
-  gatherings.get(description.signature) is some(bundle) and is_as_described(bundle, description)
+  gatherings.get(description.signature) is some(bundle)
+    and is_as_described(bundle, description)
+    and bundle.leaves.size == description.leaf_count()
 }
 
 pub spec fn are_signed(descriptions: [Description]) -> Bool {

@@ -102,7 +102,7 @@ pub spec fn Description.joins(self, leaf: Leaf, partner: Leaf?) -> Bool {
 
 // Single leaves that lie together have one note. A second is a slip that would make up leaves, as
 // in `A1+1, A1+2`, which names two and would insert three.
-spec fn are_singles_apart(insertions: [Insertion]) -> Bool {
+pub spec fn are_singles_apart(insertions: [Insertion]) -> Bool {
   every to, later in insertions {
     every from, earlier in insertions[..to] {
       if earlier.after == later.after and not earlier.is_folded and not later.is_folded {

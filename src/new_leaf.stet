@@ -1,6 +1,10 @@
 // Adds a single leaf that turned up during scanning to a book's formula.
-import ./book { Book, ImpossibleBook, Place }
-import ./gathering { Description, Insertion, Leaf }
+import ./book { Book, ImpossibleBook, Place, are_signed, is_possible }
+import ./formula
+import ./gathering { Description, Insertion, Leaf, added_after, are_singles_apart }
+import ./one_more_leaf {
+  adds_single, amends, book_gains_leaf, has_place, is_full, is_inside_sheet, splits_sheet,
+}
 import ./tidy
 
 pub type Refusal = not_in_book | inside_sheet | no_room(ImpossibleBook)
@@ -15,9 +19,44 @@ pub fn Refusal.message(self, place: Place) -> Text {
 
 // Returns the formula in its standard form, with one more single leaf directly after `place`.
 pub fn write(descriptions: [Description], place: Place) -> Text {
-  amended = add_to_book(descriptions, place)
+  proved require are_signed(descriptions), is_possible(descriptions)
+
+  // **One more leaf.** This is about the book that the text reads back as.
+  claim if succeeds and Book.of(descriptions) returns given {
+    book_gains_leaf(given, Book.of(formula.read(result)), place)
+  }
+
+  // **No other refusals.** Each is given just when it's the first of these that applies.
+  claim (fails Refusal.not_in_book) == not has_place(descriptions, place)
+  claim (fails Refusal.inside_sheet)
+    == (has_place(descriptions, place) and splits_sheet(descriptions, place))
+  claim (fails Refusal.no_room(_))
+    == (has_place(descriptions, place)
+      and not splits_sheet(descriptions, place)
+      and is_full(descriptions, place))
+
+  at = descriptions.find_where(description => description.signature == place.signature)
+    else fail Refusal.not_in_book
+
+  prove every other, description in descriptions {
+    (description.signature == place.signature) == (other == at)
+  }
+
+  var amended = copy descriptions
+  amended[at] = add_to_gathering(descriptions[at], place.leaf)
+  proof one_more_leaf.in_book(descriptions, amended, at, place)
   volume = Book.of(amended) catch reason { fail Refusal.no_room(reason) }
-  tidy.rewrite(amended, volume)
+  written = tidy.rewrite(amended, volume)
+  prove every given: Book, read_back: Book {
+    if book_gains_leaf(given, volume, place)
+        and read_back.gatherings.entry_list() == volume.gatherings.entry_list() {
+      book_gains_leaf(given, read_back, place)
+    }
+  } by {
+    one_more_leaf.in_equal_book(given, volume, read_back, place)
+  }
+
+  written
 }
 
 // Says what to label the new leaf's scans with, and whether that name was another leaf's.
@@ -38,16 +77,16 @@ pub fn labeling(volume: Book, place: Place) -> List<Text> {
 // What a leaf that's inserted directly after this one is called.
 fn behind(leaf: Leaf) -> Leaf { Leaf { ..leaf, extra: leaf.extra + 1 } }
 
-fn add_to_book(descriptions: [Description], place: Place) -> List<Description> {
-  at = descriptions.find_where(description => description.signature == place.signature)
-    else fail Refusal.not_in_book
-
-  var amended = copy descriptions
-  amended[at] = add_to_gathering(descriptions[at], place.leaf)
-  amended
-}
-
 fn add_to_gathering(description: Description, after: Leaf) -> Description {
+  proved require description.is_possible()
+  claim if succeeds { amends(description, result, after) }
+  claim if succeeds { result.is_possible() == (description.leaf_count() < 500) }
+
+  spec is_there = description.gives(after) or (after.number == 0 and after.extra == 0)
+  claim (fails Refusal.not_in_book) == not is_there
+  claim (fails Refusal.inside_sheet)
+    == (is_there and is_inside_sheet(description.insertions, after))
+
   notes = description.insertions
   inserted = notes.sum(note => if note.after == after.number { note.leaves } else { 0 })
   if not (0 <= after.number <= description.size and 0 <= after.extra <= inserted) {
@@ -59,28 +98,54 @@ fn add_to_gathering(description: Description, after: Leaf) -> Description {
     if leaf.number == after.number and leaf.extra > after.extra { behind(leaf) } else { leaf }
   })
 
-  Description { ..description, insertions: add_to_notes(notes, after.number, after.extra), lost }
+  Description { ..description, insertions: add_to_notes(notes, after), lost }
 }
 
-// The new leaf goes behind the first `extra` of the leaves that are inserted after leaf `number`.
-fn add_to_notes(notes: [Insertion], number: Size, extra: Size) -> List<Insertion> {
-  single = Insertion { after: number, leaves: 1 }
+fn add_to_notes(notes: [Insertion], after: Leaf) -> List<Insertion> {
+  proved require 0 <= after.extra <= added_after(notes, after.number)
+  claim if is_inside_sheet(notes, after) { fails Refusal.inside_sheet } else { succeeds }
+  claim if succeeds { adds_single(notes, result, after) }
+  claim if succeeds and are_singles_apart(notes) { are_singles_apart(result) }
+  claim if succeeds {
+    every note in result {
+      notes.has(note) or (note.after == after.number and not note.is_folded)
+    }
+  }
+
+  single = Insertion { after: after.number, leaves: 1 }
   var amended = copy notes, passed = 0
   for at, note in notes {
-    if note.after != number { continue }
+    invariant amended == notes
+    invariant passed == added_after(notes[..at], after.number) and passed <= after.extra
 
-    if not note.is_folded and extra <= passed + note.leaves {
+    // Single leaves just ahead of the new one would have taken it into their note already.
+    invariant if notes[..at].last_where(done => done.after == after.number) is some(last) {
+      last.is_folded or passed < after.extra
+    }
+
+    if note.after != after.number { continue }
+
+    if not note.is_folded and after.extra <= passed + note.leaves {
       amended[at].leaves += 1
+      proof one_more_leaf.sheets_stay(notes[..=at], notes[at + 1..], after.number)
+      proof one_more_leaf.later_notes_move(notes[..=at], amended[..=at], notes[at + 1..], after)
       return amended
     }
 
-    if extra == passed {
+    if after.extra == passed {
       amended.insert(at, single)
+      proof one_more_leaf.sheets_stay(notes[..at], notes[at..], after.number)
+      proof one_more_leaf.later_notes_move(notes[..at], notes[..at] + [single], notes[at..], after)
       return amended
+    }
+
+    if after.extra < passed + note.leaves {
+      proof one_more_leaf.sheets_stay(notes[..=at], notes[at + 1..], after.number)
+      prove gathering.inserted_partner(notes, after.number, passed + 1) == passed + note.leaves
+      fail Refusal.inside_sheet
     }
 
     passed += note.leaves
-    if extra < passed { fail Refusal.inside_sheet }
   }
 
   amended.push(single)

@@ -1,0 +1,189 @@
+// Says what it means for a book to gain one single leaf, with the lemmas that new_leaf.stet needs
+// to prove it. Nothing here runs.
+import ./book { Book, Place, are_signed, is_as_described }
+import ./gathering { Description, Gathering, Insertion, Leaf, added_after, inserted_partner }
+
+// The new leaf pushes back the later leaves in its place, so after A2, A2+1 becomes A2+2.
+spec fn new_extra(after: Leaf, number: Int, extra: Int) -> Int {
+  if number == after.number and extra > after.extra { extra + 1 } else { extra }
+}
+
+spec fn renames(after: Leaf, leaf: Leaf, renamed: Leaf) -> Bool {
+  renamed.number == leaf.number and renamed.extra == new_extra(after, leaf.number, leaf.extra)
+}
+
+// Names sort in the order of the book, so no leaf can lie between these two.
+spec fn is_directly_after(after: Leaf, leaf: Leaf) -> Bool {
+  leaf.number == after.number and leaf.extra == after.extra + 1
+}
+
+// There's one new leaf, which is single and isn't lost. Each other leaf is still there, with the
+// same partner or still with none, and is lost just if it was.
+spec fn gains_leaf(plain: Gathering, grown: Gathering, after: Leaf) -> Bool {
+  grown.leaves.size == plain.leaves.size + 1
+    and (every added: Leaf {
+      if is_directly_after(after, added) {
+        grown.survives(added) and grown.partners.get(added) is none
+      }
+    })
+    and every leaf: Leaf, renamed: Leaf {
+      if renames(after, leaf, renamed) {
+        grown.leaves.has(renamed) == plain.leaves.has(leaf)
+          and grown.lost.has(renamed) == plain.lost.has(leaf)
+          and match plain.partners.get(leaf) {
+            none => grown.partners.get(renamed) is none
+            some(partner) =>
+              grown.partners.get(renamed) is some(now) and renames(after, partner, now)
+          }
+      }
+    }
+}
+
+spec fn is_unchanged(plain: Gathering, grown: Gathering) -> Bool {
+  grown.leaves.size == plain.leaves.size and every leaf: Leaf {
+    grown.leaves.has(leaf) == plain.leaves.has(leaf)
+      and grown.lost.has(leaf) == plain.lost.has(leaf)
+      and grown.partners.get(leaf) == plain.partners.get(leaf)
+  }
+}
+
+pub spec fn book_gains_leaf(plain: Book, grown: Book, place: Place) -> Bool {
+  grown.gatherings.keys() == plain.gatherings.keys()
+    and plain.gatherings.has(place.signature)
+    and every signature, bundle in plain.gatherings {
+      grown.gatherings.get(signature) is some(now)
+        and if signature == place.signature {
+          gains_leaf(bundle, now, place.leaf)
+        } else {
+          is_unchanged(bundle, now)
+        }
+    }
+}
+
+// The place is the front of a gathering, or one of its leaves, which may be lost.
+pub spec fn has_place(descriptions: [Description], place: Place) -> Bool {
+  any description in descriptions {
+    description.signature == place.signature
+      and (description.gives(place.leaf) or (place.leaf.number == 0 and place.leaf.extra == 0))
+  }
+}
+
+pub spec fn splits_sheet(descriptions: [Description], place: Place) -> Bool {
+  any description in descriptions {
+    description.signature == place.signature and is_inside_sheet(description.insertions, place.leaf)
+  }
+}
+
+pub spec fn is_full(descriptions: [Description], place: Place) -> Bool {
+  descriptions.sum(description => description.leaf_count()) == 20_000
+    or any description in descriptions {
+      description.signature == place.signature and description.leaf_count() == 500
+    }
+}
+
+// Whether an inserted sheet has one half at or ahead of this leaf, and the other behind it.
+pub spec fn is_inside_sheet(notes: [Insertion], after: Leaf) -> Bool {
+  any extra in 1..=after.extra {
+    inserted_partner(notes, after.number, extra) is some(partner) and partner > after.extra
+  }
+}
+
+// `amended` gives the leaves and the sheets that `notes` gives, and a single leaf after `after`.
+pub spec fn adds_single(notes: [Insertion], amended: [Insertion], after: Leaf) -> Bool {
+  amended.sum(note => note.leaves) == notes.sum(note => note.leaves) + 1
+    and (every number: Int {
+      added_after(amended, number)
+        == added_after(notes, number) + if number == after.number { 1 } else { 0 }
+    })
+    and inserted_partner(amended, after.number, after.extra + 1) is none
+    and every number: Int, extra: Int { keeps_partner(notes, amended, after, number, extra) }
+}
+
+spec fn keeps_partner(
+  notes: [Insertion],
+  amended: [Insertion],
+  after: Leaf,
+  number: Int,
+  extra: Int,
+) -> Bool {
+  now = inserted_partner(amended, number, new_extra(after, number, extra))
+  match inserted_partner(notes, number, extra) {
+    none => now is none
+    some(partner) => now == new_extra(after, number, partner)
+  }
+}
+
+// `amended` describes the same gathering, with a single leaf after `after` and its losses renamed.
+pub spec fn amends(plain: Description, amended: Description, after: Leaf) -> Bool {
+  amended.signature == plain.signature
+    and amended.size == plain.size
+    and 0 <= after.extra <= added_after(plain.insertions, after.number)
+    and adds_single(plain.insertions, amended.insertions, after)
+    and amended.lost.size == plain.lost.size
+    and every at, leaf in plain.lost { renames(after, leaf, amended.lost[at]) }
+}
+
+pub proof fn in_book(plain: [Description], amended: [Description], at: Size, place: Place) {
+  require at < plain.size, amended.size == plain.size, plain[at].signature == place.signature
+  require amends(plain[at], amended[at], place.leaf)
+  require every other, description in plain { other == at or amended[other] == description }
+  require are_signed(plain), are_signed(amended)
+  claim if Book.of(plain) returns before and Book.of(amended) returns after {
+    book_gains_leaf(before, after, place)
+  }
+
+  prove every before: Gathering, after: Gathering {
+    if is_as_described(before, plain[at])
+        and is_as_described(after, amended[at])
+        and after.leaves.size == before.leaves.size + 1 {
+      gains_leaf(before, after, place.leaf)
+    }
+  } by {
+    in_gathering(plain[at], amended[at], before, after, place.leaf)
+  }
+}
+
+pub proof fn in_equal_book(plain: Book, grown: Book, read_back: Book, place: Place) {
+  require book_gains_leaf(plain, grown, place)
+  require read_back.gatherings.entry_list() == grown.gatherings.entry_list()
+  claim book_gains_leaf(plain, read_back, place)
+}
+
+proof fn in_gathering(
+  plain: Description,
+  amended: Description,
+  before: Gathering,
+  grown: Gathering,
+  after: Leaf,
+) {
+  require amends(plain, amended, after)
+  require is_as_described(before, plain), is_as_described(grown, amended)
+  require grown.leaves.size == before.leaves.size + 1
+  claim gains_leaf(before, grown, after)
+}
+
+// Later notes don't change the sheets that earlier ones give. This is by induction on them.
+pub proof fn sheets_stay(ahead: [Insertion], behind: [Insertion], number: Int) {
+  claim every extra: Int {
+    if extra <= added_after(ahead, number) {
+      inserted_partner(ahead + behind, number, extra) == inserted_partner(ahead, number, extra)
+    }
+  }
+
+  if behind.size > 0 { sheets_stay(ahead, behind[..behind.size - 1], number) }
+}
+
+// The notes that are behind the new leaf just move back. This is by induction too.
+pub proof fn later_notes_move(
+  ahead: [Insertion],
+  amended: [Insertion],
+  behind: [Insertion],
+  after: Leaf,
+) {
+  require adds_single(ahead, amended, after), after.extra <= added_after(ahead, after.number)
+  claim adds_single(ahead + behind, amended + behind, after)
+
+  if behind.size > 0 {
+    later_notes_move(ahead, amended, behind[..behind.size - 1], after)
+  }
+}
