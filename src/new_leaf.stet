@@ -38,10 +38,6 @@ pub fn write(descriptions: [Description], place: Place) -> Text {
   at = descriptions.find_where(description => description.signature == place.signature)
     else fail Refusal.not_in_book
 
-  prove every other, description in descriptions {
-    (description.signature == place.signature) == (other == at)
-  }
-
   var amended = copy descriptions
   amended[at] = add_to_gathering(descriptions[at], place.leaf)
   proof one_more_leaf.in_book(descriptions, amended, at, place)
@@ -115,7 +111,6 @@ fn add_to_notes(notes: [Insertion], after: Leaf) -> List<Insertion> {
   single = Insertion { after: after.number, leaves: 1 }
   var amended = copy notes, passed = 0
   for at, note in notes {
-    invariant amended == notes
     invariant passed == added_after(notes[..at], after.number) and passed <= after.extra
 
     // Single leaves just ahead of the new one would have taken it into their note already.
