@@ -48,7 +48,7 @@ and notes sorted.
 |-|-|
 | 0 | Done. For `rescan` and `pages`, the scans match the book exactly |
 | 1 | `rescan` or `pages` found strays, or pages that need rescanning. The whole list is still printed |
-| 2 | The command line, a file or the formula is wrong |
+| 2 | The command line, a file or the formula is wrong, or `insert` can't put a leaf there |
 | 3 | The Python module disagrees with the command, so no result is printed |
 | 4 | The output couldn't be written |
 | 102 | Memory ran out, as it can if a file is too large to hold. The system may kill the command first |
@@ -74,15 +74,34 @@ places don't separate them. A place may have several folded notes, so one that's
 inserts its sheets twice.
 
 Leaves inserted after the same leaf are numbered in the order of their notes. So if you add a note
-ahead of another in the same place, renumber that one's losses and scan labels too. Nothing warns
-you if you don't, and they'll then be taken for other leaves. The same goes for raising the number
-in a note that's ahead of another.
+by hand ahead of another in the same place, renumber that one's losses and scan labels too. Nothing
+warns you if you don't, and they'll then be taken for other leaves. The same goes for raising the
+number in a note that's ahead of another.
 
 A signature is made of ASCII letters or stars, as in `A`, `Aa` or `*`, with a number in front from
 the second round on. No two gatherings may have the same one.
 
 A gathering may have at most 500 leaves, and a book at most 20000. Original and inserted leaves
 count, lost or not. Anything larger is refused at once, by every command and by the old reader.
+
+### Adding a leaf that turns up
+
+`insert FORMULA LEAF` prints the formula in its standard form, with one more single leaf directly
+after LEAF. It changes no file, and says on standard error what to label the leaf's scans with.
+
+```console
+$ tmp/main insert sample/formula.txt B1+1
+pi^1 A^2 B^4(B1+2, -B3)
+gatherings: the new leaf is B1+2
+```
+
+LEAF is a leaf's name, such as `B4` or `B4+2`, and may be lost. `B0` is the very front of B. The new
+leaf shares the note of any single leaves that it lies next to. It's refused if it would be inside
+an inserted sheet, or would take the gathering or the book over its limit.
+
+Inserted leaves that lie behind it in the same place are renumbered, so after `insert book B1`, the
+old B1+1 is B1+2. Their losses follow them in the printed formula. **Their scans don't,** so relabel
+those before you add the new leaf's. `insert` tells you when leaves are renumbered.
 
 ## Scans
 
@@ -157,9 +176,20 @@ those are. Reading them is only tested.
   folded note pair up in the same way, and no other leaves are joined.
 - Inserting leaves changes no other leaf's partner, whether you add a note, single or folded, or
   raise the number in a note of single leaves. That includes the leaves of inserted sheets, though
-  those that come after the note may be renumbered. Their losses and scans don't follow them to the
-  new numbers.
+  those that come after the note may be renumbered. In an edit by hand, their losses and scans don't
+  follow them to the new numbers.
 - Each surviving leaf has exactly one front and one back in the list of pages, which has nothing else.
+
+**Adding a leaf.** These start from the formula and the LEAF that were read. Reading LEAF, which note
+the new leaf goes in, and what standard error calls it are only tested.
+
+- What `insert` prints is a formula for a book with exactly one more leaf. That leaf is single,
+  isn't lost, and lies directly after LEAF.
+- Every other leaf keeps its gathering, its order and its partner, and is lost just if it was.
+- A leaf is refused as not in the book, inside a sheet or over a limit just when that's so.
+
+The Python module writes the text, so the first two rest on a check that's made on every run: the
+text has to read back as the book that was worked out.
 
 **Which scans count.** These start from what each line of the scans was read as. Reading a line is
 only tested.
@@ -195,6 +225,8 @@ module. It's proved that no command gets around that comparison:
 
 - A result is printed, or strays are listed, only after the readers have agreed on the text of
   a file that was read. The result is made from the book that this text gives, and from no other.
+- `insert` prints a formula only after both readers have accepted that very text and agreed on it,
+  which is all that any command asks of a formula.
 - The comparison fails only if the old reader refuses the formula or counts differently.
 
 **Also checked on every run:** what `tidy` prints reads back as the same book.
