@@ -180,11 +180,12 @@ those are. Reading them is only tested.
   follow them to the new numbers.
 - Each surviving leaf has exactly one front and one back in the list of pages, which has nothing else.
 
-**Adding a leaf.** These start from the formula and the LEAF that were read. Reading LEAF, which note
-the new leaf goes in, and what standard error calls it are only tested.
+**Adding a leaf.** These start from the formula and the LEAF that were read, and end at the text of
+the new formula. Reading LEAF, the standard form, what standard error calls the new leaf, and that
+`insert` goes on to print that text are only tested.
 
-- What `insert` prints is a formula for a book with exactly one more leaf. That leaf is single,
-  isn't lost, and lies directly after LEAF.
+- The new formula's book has exactly one more leaf. That leaf is single, isn't lost, and lies
+  directly after LEAF.
 - Every other leaf keeps its gathering, its order and its partner, and is lost just if it was.
 - A leaf is refused as not in the book, inside a sheet or over a limit just when that's so.
 
