@@ -1,0 +1,54 @@
+# Reviews
+
+## 2027-01-09, at f97297c, after `insert` was added
+
+**No bug was found.**
+
+### What was tried, on the built program
+- 1500 generated books against a separate model, with shuffled notes, runs across rounds, odd
+  signatures (`*`, `r`, `reject`), and single, folded and lost leaves in one place. Each went through
+  all six commands, with a generated list of scans and four inserts in a row. All the answers matched.
+- 6000 of those formulas with a character or two changed. None caused a panic or made the readers
+  disagree.
+- `insert` at each edge of a note and of a sheet, at both limits, 499 times on its own output, and
+  with LEAFs that are malformed, huge or not UTF-8.
+- Lists that were doubled, joined, cut short or the program's own output, and names and reasons with
+  odd spaces, control characters and text that looks like another kind of line.
+- Links, pipes that stall for 70 s, a formula replaced during a run, a full or closed output, and a
+  folder with its own `formulas.py` and `re.py`.
+- Books at or near 20000 leaves in six shapes, with up to 120000 lines of scans. Each command took
+  under 0.3 s. Only `draw` with 40000 scans of one page was slower, at up to 1.2 s and 520 MB of
+  output, since it pads every row of that gathering to the longest.
+
+### For the owner to decide
+Each of these follows the rules as they're written, but could hurt a user. The worst is first.
+
+1. **After `insert` renumbers a leaf, an old list gives its images to the new leaf.** Take the book
+   `A^2(A1+1)`, fully scanned, with `A1+1r = plate-r.tif` and `A1+1v = plate-v.tif`. Run
+   `insert book A1`, and use its formula with the same list. `rescan` requests A1+2r and A1+2v, which
+   are the plate again. Scan those, and `pages` exits with 0, though the plate is there twice and the
+   new leaf was never scanned. README.md says to relabel, and so does `insert`, once. But the ticket
+   didn't mention this case, and no later command can notice it. Is that warning enough?
+
+2. **Joining lists can silently lose a rejection.** NOTES.md says that lists can be joined with `cat`.
+   For the book `A^1`, let one list be `A1r = 1.tif`, `A1v = 2.tif`, `reject 1.tif blurred`, with no
+   line break at its end. Let the next be `reject 2.tif cropped`, `A1r = 3.tif`. Joined, the second
+   rejection becomes part of the first one's reason. `pages` gives 2.tif for A1v, and exits with 0
+   without a warning. That's so even if the second list begins with a byte-order mark.
+   `reject 1.tif 2.tif` likewise rejects only 1.tif. Should a reason that holds an image's name, or a
+   byte-order mark, get a warning?
+
+3. **A rejection that can't be read leaves its image in use.** With `Reject 2.tif`, or a reason that
+   has an accent saved in Latin-1, `pages` still gives 2.tif, and `rescan` doesn't request its page.
+   Both exit with 1 and name the line, but they say that it "isn't a label", and not that an image
+   went unrejected. Should the message say so?
+
+4. **`insert book A1 > book` empties the formula.** The shell does that before the command starts,
+   which then exits with 2. But it's the obvious way to keep the new formula, and README.md shows no
+   other. Should it show saving to a second file?
+
+5. **Names are never checked against the images.** `A1r = 1.tif` with `A1v = ./1.tif` gives one file
+   to two pages, and a list cut short at `A1v = 2.t` gives that as the image. Both exit with 0.
+
+A folded note that's typed twice still makes up leaves, and a note added by hand still renumbers
+others without a warning. The owner has already settled both.
