@@ -161,13 +161,17 @@ has `needs rescanning`. The extras that count follow, in the order of their line
 
 ## What's proved
 
-**The book.** These start from the sizes and notes that were read from a formula, and hold whatever
-those are. Reading them is only tested.
+The proofs start from what the formula, LEAF and each line of the scans were read as. Reading them is
+only tested, and so is that each command goes on to print the answer that it worked out.
 
-- Every possible book is accepted by the new reader, memory allowing. It's impossible if two
-  gatherings have one signature, sheets can't make a size, a note is about a leaf that isn't there,
-  a leaf is lost twice, two notes of single leaves in one place have no folded note for that place
-  between them, or it's over a limit. Then it's never accepted.
+**The book.**
+
+- The new reader accepts every possible book, memory allowing, and no other. A book is impossible if:
+  - two gatherings have one signature
+  - sheets can't make the size of a gathering or of a folded note
+  - a note is about a leaf that isn't there, or a leaf is lost twice
+  - one place has two notes of single leaves, with no folded note for that place between them
+  - it's over a limit
 - No accepted book has more than 500 leaves in a gathering, or 20000 in all.
 - The book has just the formula's gatherings, in its order. Each has just the leaves that the formula
   gives, and just those recorded as lost are lost.
@@ -180,29 +184,26 @@ those are. Reading them is only tested.
   follow them to the new numbers.
 - Each surviving leaf has exactly one front and one back in the list of pages, which has nothing else.
 
-**Adding a leaf.** These start from the formula and the LEAF that were read, and end at the text of
-the new formula. Reading LEAF, the standard form, what standard error calls the new leaf, and that
-`insert` goes on to print that text are only tested.
+**Adding a leaf.**
 
 - The new formula's book has exactly one more leaf. That leaf is single, isn't lost, and lies
   directly after LEAF.
-- Every other leaf keeps its gathering, its order and its partner, and is lost just if it was.
+- Every other leaf keeps its gathering, its order and its partner, and is lost just if it was. It may
+  be renumbered, and then its scans need relabeling.
 - A leaf is refused as not in the book, inside a sheet or over a limit just when that's so.
 
-The Python module writes the text, so the first two rest on a check that's made on every run: the
-text has to read back as the book that was worked out.
+The Python module writes the new formula, so the first two are checked on every run. If its text
+doesn't read back as the right book, `insert` prints no formula and exits with 3. That you do get a
+formula for a leaf that isn't refused is only tested.
 
-**Which scans count.** These start from what each line of the scans was read as. Reading a line is
-only tested.
+**Which scans count.** A line that can't be read is a stray, and rejects nothing.
 
 - Each bare label counts once for each line that has it, and a label with a name is taken once,
   however often it's repeated. None is made up.
 - A named scan or an extra counts just when no line rejects its image or gives it another label.
-- So in a list with no names, a page has as many scans as there are lines with its label, as it
-  always did. That the rest of the answer is worded as before is only tested.
+- So in a list with no names, a page has as many scans as there are lines with its label.
 
-**The rescans.** These go on from there, and end at the text of the list. That `rescan` goes on to
-print that text is only tested.
+**The rescans.** These are about the text of the list that `rescan` makes.
 
 - No two pages have the same label, so a surviving page's label is never a lost page's too.
 - Each line of the list begins with the label of a surviving page, and never with a lost leaf's.
@@ -217,26 +218,31 @@ numbers, is only tested.
 - Each surviving page has one row, and no other page has any. Only extras follow them, and none that
   counts is left out.
 
-**Line endings.** A list is turned into the same bytes whether all its lines end in LF, in CR LF or
+**Line endings.** A list is converted to the same text whether all its lines end in LF, in CR LF or
 in CR, and the endings never decide whether it's taken for UTF-16. Mixed endings are only tested,
-and so is that the commands go on to read their lines from those bytes.
+and so is that each command uses the converted text.
 
 **The two readers.** Their counts are compared on every run, since nothing is proved of the Python
 module. It's proved that no command gets around that comparison:
 
 - A result is printed, or strays are listed, only after the readers have agreed on the text of
   a file that was read. The result is made from the book that this text gives, and from no other.
-- `insert` prints a formula only after both readers have accepted that very text and agreed on it,
-  which is all that any command asks of a formula.
+- `insert` prints its new formula only after both readers have accepted that very text and agreed on
+  it. That the other commands then accept it is only tested.
 - The comparison fails only if the old reader refuses the formula or counts differently.
 
 **Also checked on every run:** what `tidy` prints reads back as the same book.
 
-**Only tested:** reading formulas and the lines of the scans, which texts aren't formulas, that
-reading stops only past 20000 gatherings, that a refusal is quick, which lists are taken for UTF-16,
-counting a book's leaves, that each command opens the files it was given, that every stray is named,
-the order of pages and of extras, line numbers, what a line of `rescan` says after its label, the
-drawing, the table of counts, the messages, the exit codes and the Python module.
+**Also only tested:**
+
+- Input: that each command opens the files it was given, which texts aren't formulas, that reading
+  gives up on size only past 20000 gatherings, that a refusal is quick, and which lists are taken for
+  UTF-16.
+- Answers: the counts of leaves, that every stray is named, the order of pages and of extras, line
+  numbers, and the name that `insert` gives for the new leaf and its warning to relabel.
+- Output: the standard form, what a line of `rescan` says after its label, the drawing, the table of
+  counts, the messages and the exit codes.
+- The Python module.
 
 On a book of 20000 leaves, each command takes under a second, whatever the size of its gatherings,
 and even if every page was rejected once and retaken.
