@@ -52,3 +52,48 @@ Each of these follows the rules as they're written, but could hurt a user. The w
 
 A folded note that's typed twice still makes up leaves, and a note added by hand still renumbers
 others without a warning. The owner has already settled both.
+
+## 2027-01-09, at 81f3567, looking where the review above didn't
+
+**No bug was found.** The five gaps above are still open.
+
+### What was tried, on the built program
+- The promises that answers stay as before, against builds from before the limits (f439694), before
+  names (798ae0a) and before `insert` (ebfe94d). On 300 generated books with untidy lists, the output,
+  messages and exit codes were the same.
+- The old reader by itself against `tidy`, on 4000 formulas made of good and bad parts. They accepted
+  the same 493, and refused the rest. Also rounds and sizes at the largest number that can be read.
+- Every Unicode character but zero, CR and LF, in a name, in an extra's label and around a label.
+- The program moved to folders with odd names or run through a link, with an empty or misleading
+  environment, with closed or non-blocking streams, and 64 at a time.
+- A list typed at a terminal or sent a byte at a time, and signals during a run. If the Python process
+  is killed before the formula is checked, no result is printed. The exit code is then 101, which
+  README.md doesn't list.
+- Lists of 300000 extras, strays, labels for one image or rejected scans of one page, and formulas
+  with millions of spaces. Each command that reads scans took under a second.
+- Wrong command lines, and every example in README.md.
+
+### For the owner to decide
+These too follow the rules as they're written. The worst is first.
+
+6. **A rejected extra is never asked for again.** For the book `A^1`, list `[front cover] = 1.tif`,
+   `A1r = 2.tif`, `A1v = 3.tif` and `reject 1.tif glare`. `rescan` prints nothing, `pages` leaves the
+   cover out, and both exit with 0. So the digital copy has no cover, and nothing says so. Should
+   there be a warning when all of the images with an extra's label are rejected?
+
+7. **A new image that reuses a rejected name is dropped without a word.** That can happen if the
+   scanner's counter starts again. For `A^1`, list `A1r = 1.tif`, `A1v = 2.tif`, `reject 1.tif blurred`
+   and `A1r = 3.tif`. Later add a new image, as `[front cover] = 1.tif`. `pages` leaves it out, and
+   exits with 0. Without the rejection, the clash would be named as "two labels". README.md says that
+   a retake needs a new name, but this isn't a retake. Should a name that gets a new label after its
+   rejection be named?
+
+8. **A scan with no name can't be rejected, so its retakes never finish.** For `A^1`, list `A1r`,
+   `A1v` and the retake `A1v = 9.tif`. `rescan` requests A1v for having 2 scans, and each further
+   retake adds one. `reject A1v` and `reject line 2` are both strays. The way out is to edit or delete
+   the old line, which neither the messages nor README.md say. Should one of them?
+
+9. **Behind a folded note, noting a leaf by its name still makes up leaves.** A plate that follows an
+   inserted sheet is A1+3, but `A^2(A1+^2, A1+3)` inserts five leaves and not three. The owner has
+   settled that `A1+3` in a note is three leaves, and the refusal of `A1+1, A1+2` doesn't cover this
+   case. `insert book A1+2` writes the right note. Is that enough?
