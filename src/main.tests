@@ -456,6 +456,70 @@ test "rejecting a name that no scan has is one stray" with scenarios {
   })
 }
 
+test "a rejection that ran into the line before it is noticed" with scenarios {
+  with_book("A^1\n", () => {
+    write_file(
+      "scans",
+      "A1r = 1.tif\nA1v = 2.tif\nreject 1.tif blurredreject 2.tif cropped\nA1r = 3.tif\n",
+    )
+    expect run_command("pages book scans") == CommandResult {
+      exit_code: 1,
+      stdout: "1\tA1r\t3.tif\n2\tA1v\t2.tif\n",
+      stderr: "gatherings: line 3: reject 1.tif blurredreject 2.tif cropped doesn't reject 2.tif, "
+        + "so write one rejection to a line\n",
+    }
+  })
+}
+
+test "a second name is noticed, even in a second rejection of the first" with scenarios {
+  with_book("A^1\n", () => {
+    write_file("scans", "A1r = 1.tif\nA1v = 2.tif\nreject 1.tif\nA1r = 3.tif\nreject 1.tif 2.tif\n")
+    expect run_command("rescan book scans") == CommandResult {
+      exit_code: 1,
+      stderr: "gatherings: line 5: reject 1.tif 2.tif doesn't reject 2.tif, "
+        + "so write one rejection to a line\n",
+    }
+  })
+}
+
+test "a rejection that's already a stray is named once, but its repeat may be too" with scenarios {
+  with_book("A^1", () => {
+    input = "A1r = 1\nA1v = 2\nreject 9 2\nreject 9\nreject 9 2 reject 1\n"
+    expect run_command("rescan book -", input: input) == CommandResult {
+      exit_code: 1,
+      stderr: """
+        gatherings: line 3: reject 9 2 rejects nothing, since no scan has 9 as its name
+        gatherings: line 5: reject 9 2 reject 1 doesn't reject 2, so write one rejection to a line
+
+        """,
+    }
+  })
+}
+
+test "a reason may begin with a rejected image, or mention one that's in use" with scenarios {
+  with_book("A^1\n", () => {
+    write_file(
+      "scans",
+      """
+        [cover] = 0.tif
+        A1r = 1.tif
+        A1v = 2.tif
+        reject 1.tif 2.tif
+        reject 2.tif
+        reject 0.tif glare
+        A1r = 3.tif
+        A1v = 4.tif
+        A1v = 5.tif
+        reject 5.tif duplicate of 4.tif
+        [ cover ] = 6.tif
+
+        """,
+    )
+    expect run_command("pages book scans")
+      == CommandResult { stdout: "1\tA1r\t3.tif\n2\tA1v\t4.tif\nextra\t[cover]\t6.tif\n" }
+  })
+}
+
 test "a control character in a reason rejects the image, but isn't printed" with scenarios {
   with_book("A^1", () => {
     expect run_command("rescan book -", input: "A1r = 1\nA1v\nreject 1 \u{1b}[2J\n")
