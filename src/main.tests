@@ -902,10 +902,31 @@ table Subject | label: Str      | respelled: Str {
 
 type Image = a | b | c | d | e
 
-table Reason | written: Str   | shown: Str {
-  unsaid     | ""             | ""
-  glare      | " glare"       | ": glare"
-  dark       | "\ttoo  dark " | ": too dark"
+table Remark | written: Str   | shown: Str    | ends_in_reject: Bool {
+  glare      | " glare"       | "glare"       | false
+  dark       | "\ttoo  dark " | "too dark"    | false
+  keyword    | "\u{a0}reject" | "reject"      | true
+  run_in     | " glarereject" | "glarereject" | true
+  past       | " rejected"    | "rejected"    | false
+  capital    | " Reject"      | "Reject"      | false
+  near_name  | " a,"          | "a,"          | false
+}
+
+type Phrase = remark(Remark) | name(Image)
+type Reason = List<Phrase> where it.size <= 4
+
+fn Phrase.written(self) -> Text {
+  match self {
+    :remark(remark) => remark.written
+    :name(image) => " {image.name}"
+  }
+}
+
+fn Phrase.shown(self) -> Text {
+  match self {
+    :remark(remark) => remark.shown
+    :name(image) => image.name
+  }
 }
 
 type Step = bare(Subject) | named(Subject, Image, is_respelled: Bool) | reject(Image, Reason) | gap
@@ -915,7 +936,7 @@ fn Step.written(self) -> Text {
     :bare(subject) => subject.label
     :named(subject, image, false) => "{subject.label} = {image.name}"
     :named(subject, image, true) => "{subject.respelled}={image.name}"
-    :reject(image, reason) => "reject {image.name}{reason.written}"
+    :reject(image, reason) => "reject {image.name}{reason.map(part => part.written()).join("")}"
     :gap => ""
   }
 }
@@ -926,6 +947,25 @@ fn Step.repeats(self, earlier: Step) -> Bool {
     (:reject(image, _), :reject(name, _)) => image == name
     else => false
   }
+}
+
+fn is_named(steps: [Step], image: Image) -> Bool {
+  steps.any(step => step is :named(_, name, _) and name == image)
+}
+
+fn is_in_use(steps: [Step], image: Image) -> Bool {
+  is_named(steps, image) and not steps.any(step => step is :reject(name, _) and name == image)
+}
+
+// The names that begin the reason, or follow a word that ends in "reject".
+fn slips(reason: Reason) -> List<Image> {
+  var found = List<Image>(), is_cued = true
+  for part in reason {
+    if is_cued and part is :name(image) { found.push(image) }
+    is_cued = part is :remark(remark) and remark.ends_in_reject
+  }
+
+  found
 }
 
 // `given` is what pages would print for the image. A stray has some words from its message.
@@ -941,20 +981,24 @@ fn Model.of(steps: [Step]) -> Model {
   var model = Model {}
   for at, step in steps {
     line = at + 1
-    if steps[..at].any(earlier => step.repeats(earlier)) { continue }
+    is_repeat = steps[..at].any(earlier => step.repeats(earlier))
+    if is_repeat and step is not :reject(_, _) { continue }
     match step {
       :gap => {}
       :bare(:cover | :spine) => model.strays.push((line, "isn't a label"))
       :bare(subject) => model.add(Counted { line, subject, given: "line {line}" })
-      :reject(image, _) => if not steps.any(
-        other => other is :named(_, name, _) and name == image
-      ) {
+      :reject(image, reason) => if not is_repeat and not is_named(steps, image) {
         model.strays.push((line, "no scan has {image.name}"))
+      } else if slips(reason).first_where(other => is_in_use(steps, other)) is some(missed) {
+        model.strays.push((line, "doesn't reject {missed.name}, so write one rejection"))
       }
       :named(subject, image, _) => {
         rejection = steps.first_where(other => other is :reject(name, _) and name == image)
         if rejection is some(:reject(_, reason)) {
-          model.rejected.push((subject, "{image.name}{reason.shown}"))
+          why = reason.map(part => part.shown()).join(" ")
+          model.rejected.push(
+            (subject, "{image.name}{if why.is_empty() { "" } else { ": " }}{why}")
+          )
         } else if steps.any(
           other => other is :named(of, name, _) and name == image and of != subject
         ) {
@@ -985,7 +1029,7 @@ fn Model.status(self, page: Subject) -> Text {
   if rejected.is_empty() { "no scan" } else { "rejected ({rejected.join("; ")})" }
 }
 
-test "each command counts the scans that the model does" (steps: List<Step>) with scenarios {
+fn expect_as_modeled(steps: [Step]) {
   model = Model.of(steps)
   var requests = "", pages = ""
   for at, page in [Subject.front, :back] {
@@ -1016,5 +1060,43 @@ test "each command counts the scans that the model does" (steps: List<Step>) wit
     drawn = run_command("draw book scans")
     expect (drawn.exit_code, drawn.stderr) == (0, outcome.stderr)
     expect drawn.stdout.contains("front: {model.status(:front)}  back: {model.status(:back)}\n")
+  })
+}
+
+test "each command counts the scans that the model does" (steps: List<Step>) with scenarios {
+  expect_as_modeled(steps)
+}
+
+type Rejections = List<(Image, Reason)> where 1 <= it.size <= 3
+
+fn rejecting(rejections: Rejections) -> List<Step> {
+  rejections.map(((image, reason)) => Step.reject(image, reason))
+}
+
+// Until something is rejected, every image counts and nothing is wrong.
+fn complete_list() -> List<Step> {
+  [Step.bare(:front), :bare(:back)] + Image.all.map(image => Step.named(:spine, image, false))
+}
+
+test "rejections in a complete list match the model" (rejections: Rejections) with scenarios {
+  expect_as_modeled(complete_list() + rejecting(rejections))
+}
+
+test "joining two lists never loses a rejection unnoticed" (
+  first: Rejections,
+  second: Rejections,
+  has_mark: Bool,
+) with scenarios {
+  lists = [complete_list() + rejecting(first), rejecting(second)].map(
+    steps => steps.map(step => step.written()).join("\n")
+  )
+  with_book("A^2(-A2)", () => {
+    joined = lists.join(if has_mark { byte_order_mark } else { "" })
+    outcome = run_command("pages book -", input: joined)
+    for (image, _) in first + second {
+      if outcome.stdout.contains("\t{image.name}\n") {
+        expect outcome.exit_code == 1 and not outcome.stderr.is_empty()
+      }
+    }
   })
 }
