@@ -46,6 +46,10 @@ None.
   the book.
 - A stray's message quotes its whole line. A line of no known kind "isn't a label", and is named
   each time that it's repeated.
+- A rejection whose reason seems to reject another image gives the first such image, and says to
+  write "one rejection" to a line. The word ahead of that image has to end in lower-case `reject`.
+- The first rejection of a name that no scan has is named for that alone. A second rejection of it
+  is named only for a slip in its reason, each time that it's repeated.
 - `draw` exits with 0 even if scans are missing or stray.
 - `insert` checks the formula first, then LEAF, then the place, and the limits last. If both limits
   would be passed, it gives the gathering's.

@@ -122,7 +122,7 @@ extra's label, spaces at the ends are dropped, and each run of them inside becom
 These rules say which scans and extras count, and apply in this order:
 
 1. A line that repeats an earlier line's label and name is ignored, and so is a second rejection of
-   a name. A bare label counts each time.
+   a name, apart from the two slips below. A bare label counts each time.
 2. A rejected image doesn't count, wherever its rejection stands, so a retake needs a new name. Its
    scans are never strays.
 3. If an image has two or more different labels, none of its lines counts, and each is a stray.
@@ -130,6 +130,17 @@ These rules say which scans and extras count, and apply in this order:
 A surviving page needs rescanning unless exactly one of its scans counts. A line is also a *stray*
 if it can't be read, its page isn't in the book or is on a lost leaf, or it rejects a name that no
 scan or extra has. `draw`, `pages` and `rescan` name strays on standard error.
+
+Write one rejection to a line, since a line rejects only its own name. **A list has to end with a
+line break before another is joined to it,** or two lines run together. A rejection, even a second
+one of a name, is a stray if the name of an image that's still in use:
+
+- is the first word of its reason, as in `reject 1.tif 2.tif`
+- directly follows a word of its reason that ends in `reject`, as in
+  `reject 1.tif blurredreject 2.tif cropped`
+
+An image is still in use if some scan or extra has exactly that name, and no line rejects it. **Only
+these two slips are noticed.** Any other words are just a reason, as in `duplicate of 4.tif`.
 
 ### Rejecting, retaking and listing the pages
 

@@ -1,5 +1,6 @@
 // Matches a list of scan labels to a book's pages.
 import printf
+import unicode
 import ./book { Book, Page }
 import ./entries { Entry, Label }
 import ./labels { spelling }
@@ -7,19 +8,22 @@ import ./signatures { is_signature }
 
 pub data Line { number: Int, written: List<u8>, entry: Entry }
 
+// The reason is empty if none was given.
+data Rejection { line_number: Int, reason: Text }
+
 pub type Scans {
-  // The lines that aren't blank or repeats.
+  // The lines that aren't blank, or repeats of a named scan or an extra.
   pub readonly listed: List<Line> = [],
   by_page: Map<Page, List<Line>> = Map(),
   // With the repeats left out, an image has one line for each of its labels.
   label_counts: Map<Text, Int> = Map(),
-  // Why each image was rejected, which is empty if no reason was given.
-  reasons: Map<Text, Text> = Map(),
+  // Each rejected image's first rejection.
+  rejections: Map<Text, Rejection> = Map(),
 }
   claim every entry: Entry {
     if entry is :named(_, _) { @listed.count(line => line.entry == entry) <= 1 }
   }
-  claim every image: Text { @reasons.has(image) == @is_rejected(image) }
+  claim every image: Text { @rejections.has(image) == @is_rejected(image) }
   claim every image: Text {
     (@label_counts.get(image) else 0) == @listed.count(line => line.entry.image() == image)
   }
@@ -77,8 +81,7 @@ pub fn Scans.read(list: [u8]) -> Scans {
     is_ignored = match entry {
       :blank => true
       :named(_, _) => not seen.add(entry)
-      :rejection(image, _) => scans.reasons.has(image)
-      :bare(_) | :unreadable => false
+      :bare(_) | :rejection(_, _) | :unreadable => false
     }
 
     if not is_ignored { scans.add(Line { number: index + 1, written, entry }) }
@@ -94,7 +97,10 @@ fn Scans.add(edit self, take line: Line) {
 
   if line.entry.page() is some(page) { @by_page.get_or_insert(page, []).push(line) }
   if line.entry.image() is some(image) { @label_counts.increment(image) }
-  if line.entry is :rejection(image, reason) { @reasons[image] = reason }
+  if line.entry is :rejection(image, reason) and not @rejections.has(image) {
+    @rejections[image] = Rejection { line_number: line.number, reason }
+  }
+
   @listed.push(line)
 }
 
@@ -113,7 +119,7 @@ pub fn Scans.counts(self, entry: Entry) -> Bool {
 
   match entry {
     :bare(_) => true
-    :named(_, image) => not @reasons.has(image) and @label_count(image) <= 1
+    :named(_, image) => not @rejections.has(image) and @label_count(image) <= 1
     :blank | :rejection(_, _) | :unreadable => false
   }
 }
@@ -179,7 +185,7 @@ fn Scans.describe_rejected(self, page: Page) -> Text? {
   lines = try @by_page.get(page)
   rejected = lines.filter_map(line => {
     image = try line.entry.image()
-    reason = try @reasons.get(image)
+    reason = try @rejections.get(image)?.reason
     if reason.is_empty() { "{image}" } else { "{image}: {reason}" }
   })
 
@@ -280,26 +286,32 @@ proof fn one_more_line(text: [u8], line: [u8]) {
 // Describes each stray, in the order of the lines.
 pub fn Scans.strays(self, volume: Book) -> List<Text> {
   @listed.filter_map(line => {
-    reason = try @why_stray(line.entry, volume)
+    reason = try @why_stray(line, volume)
     printf.replace_control_chars("line {line.number}: {entries.plain_text(line.written)} {reason}")
   })
 }
 
-fn Scans.why_stray(self, entry: Entry, volume: Book) -> Text? {
-  claim (result is none) == match entry {
-    :rejection(image, _) => @listed.any(line => line.entry.image() == image)
-    :named(_, image) if @reasons.has(image) => true
-    :named(:extra(_), _) => @counts(entry)
-    else => @counts(entry) and entry.page() is some(named) and volume.has_surviving(named)
+fn Scans.why_stray(self, line: Line, volume: Book) -> Text? {
+  claim (result is none) == match line.entry {
+    :rejection(image, reason) => (@is_second_rejection(line)
+        or @listed.any(other => other.entry.image() == image))
+      and @missed_image(reason) is none
+    :named(_, image) if @rejections.has(image) => true
+    :named(:extra(_), _) => @counts(line.entry)
+    else => @counts(line.entry) and line.entry.page() is some(named) and volume.has_surviving(named)
   }
 
-  if entry is :rejection(image, _) {
-    if @label_count(image) > 0 { return none }
-    return "rejects nothing, since no scan has {image} as its name"
+  entry = line.entry
+  if entry is :rejection(image, reason) {
+    if @label_count(image) == 0 and not @is_second_rejection(line) {
+      return "rejects nothing, since no scan has {image} as its name"
+    }
+
+    return "doesn't reject {try @missed_image(reason)}, so write one rejection to a line"
   }
 
   if entry.image() is some(image) {
-    if @reasons.has(image) { return none }
+    if @rejections.has(image) { return none }
     if @label_count(image) >= 2 { return "doesn't count, since {image} has two labels or more" }
   }
 
@@ -308,5 +320,21 @@ fn Scans.why_stray(self, entry: Entry, volume: Book) -> Text? {
   bundle = volume.gatherings.get(page.signature) else return "isn't in the book"
   if not bundle.leaves.has(page.leaf) { return "isn't in the book" }
   if bundle.lost.has(page.leaf) { return "is on a leaf recorded as lost" }
+  none
+}
+
+fn Scans.is_second_rejection(self, line: Line) -> Bool {
+  line.entry is :rejection(image, _) and @rejections.get(image)?.line_number != line.number
+}
+
+// The first image that's still in use, and that the reason was probably meant to reject too. Its
+// name begins the reason, or follows the "reject" of a line that ran into this one.
+fn Scans.missed_image(self, reason: Str) -> Text? {
+  words = unicode.words(reason)
+  for at, word in words {
+    is_in_use = @label_count(word) > 0 and not @rejections.has(word)
+    if is_in_use and (at == 0 or words[at - 1].ends_with("reject")) { return word }
+  }
+
   none
 }
