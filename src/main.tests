@@ -571,6 +571,65 @@ test "an extra is a stray only if its image has two labels" with scenarios {
   })
 }
 
+// What's said on standard error about an extra's label that needs retaking.
+fn retake_message(label: Str) -> Text {
+  "gatherings: {label} needs retaking, though an unwanted extra's lines can be deleted\n"
+}
+
+test "rescan asks for a rejected cover" with scenarios {
+  with_book("A^1\n", () => {
+    write_file("scans", "[front cover] = 1.tif\nA1r = 2.tif\nA1v = 3.tif\nreject 1.tif glare\n")
+    expect run_command("rescan book scans")
+      == CommandResult { exit_code: 1, stderr: retake_message("[front cover]") }
+  })
+}
+
+test "pages asks for an extra whose new image reuses a rejected name" with scenarios {
+  with_book("A^1\n", () => {
+    write_file(
+      "scans",
+      """
+        A1r = 1.tif
+        A1v = 2.tif
+        reject 1.tif blurred
+        A1r = 3.tif
+        [ back  cover ] = 1.tif
+        [spine] = 4.tif
+
+        """,
+    )
+    expect run_command("pages book scans") == CommandResult {
+      exit_code: 1,
+      stdout: "1\tA1r\t3.tif\n2\tA1v\t2.tif\nextra\t[spine]\t4.tif\n",
+      stderr: retake_message("[back cover]"),
+    }
+  })
+}
+
+test "draw asks for a rejected extra, but exits with 0" with scenarios {
+  with_book("A^1\n", () => {
+    write_file("scans", "reject 1.tif\n[spine] = 1.tif\nA1r = 2.tif\nA1v = 3.tif\n")
+    expect run_command("draw book scans") == CommandResult {
+      stdout: "Gathering A\n ─── A1  single  front: line 3  back: line 4\n",
+      stderr: retake_message("[spine]"),
+    }
+  })
+}
+
+test "retakes follow the strays, once each, in the order of their first lines" with scenarios {
+  with_book("A^1(-A1)", () => {
+    input =
+      "[z] = 1\n[a\u{1b}] = 2\n[z] = 3\n[a\u{1b}] = 4\nreject 2\nreject 3\nreject 4\n[y] = 1\n"
+    expect run_command("rescan book -", input: input) == CommandResult {
+      exit_code: 1,
+      stderr: "gatherings: line 1: [z] = 1 doesn't count, since 1 has two labels or more\n"
+        + "gatherings: line 8: [y] = 1 doesn't count, since 1 has two labels or more\n"
+        + retake_message("[z]")
+        + retake_message("[a\u{fffd}]"),
+    }
+  })
+}
+
 test "pages lists each surviving page's image, and then the extras" with scenarios {
   with_book("pi^1 A^2(A1+1, -A1)\n", () => {
     write_file(
