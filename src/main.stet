@@ -182,6 +182,11 @@ fn run(command: Command) -> u8 {
 }
 
 fn main() -> u8 {
+  // **No extra goes missing unnoticed.** Only `draw` may read a list that lacks one, and succeed.
+  claim if result == 0 and not drawing.draw called {
+    every Scans.read(_) returned scanned { scanned.has_every_extra() }
+  }
+
   options = cli.read<Options>("gatherings") catch e { return cli.report(e) }
   run(options.command) catch failure {
     io.report(failure.trouble.exit_code, "gatherings: {system.unquoted_line(failure.message)}")

@@ -1034,6 +1034,7 @@ data Model {
   counted: List<Counted> = [],
   rejected: List<(Subject, Text)> = [],
   strays: List<(Int, Text)> = [],
+  retakes: List<Subject> = [],
 }
 
 fn Model.of(steps: [Step]) -> Model {
@@ -1066,6 +1067,15 @@ fn Model.of(steps: [Step]) -> Model {
           model.add(Counted { line, subject, given: image.name })
         }
       }
+    }
+  }
+
+  for step in steps {
+    if step is :named(subject, _, _)
+        and subject is :cover | :spine
+        and model.rejected.any(image => image.0 == subject)
+        and not model.counted.any(scan => scan.subject == subject) {
+      model.retakes.push_unique(subject)
     }
   }
 
@@ -1106,10 +1116,14 @@ fn expect_as_modeled(steps: [Step]) {
     write_file("scans", steps.map(step => step.written()).join("\n"))
     outcome = run_command("rescan book scans")
     expect outcome.stdout == requests
-    expect outcome.exit_code == if requests.is_empty() and model.strays.is_empty() { 0 } else { 1 }
+    is_complete = requests.is_empty() and model.strays.is_empty() and model.retakes.is_empty()
+    expect outcome.exit_code == if is_complete { 0 } else { 1 }
 
     messages = outcome.stderr.lines()
-    expect messages.size == model.strays.size
+    expect messages.size == model.strays.size + model.retakes.size
+    expect outcome.stderr.ends_with(
+      model.retakes.map(extra => retake_message(extra.label)).join("")
+    )
     for at, (line, words) in model.strays {
       expect messages[at].starts_with("gatherings: line {line}: ") and messages[at].contains(words)
     }
@@ -1134,7 +1148,9 @@ fn rejecting(rejections: Rejections) -> List<Step> {
 
 // Until something is rejected, every image counts and nothing is wrong.
 fn complete_list() -> List<Step> {
-  [Step.bare(:front), :bare(:back)] + Image.all.map(image => Step.named(:spine, image, false))
+  extras =
+    Image.all.map(image => Step.named(if image is :a | :e { :spine } else { :cover }, image, false))
+  [Step.bare(:front), :bare(:back)] + extras
 }
 
 test "rejections in a complete list match the model" (rejections: Rejections) with scenarios {

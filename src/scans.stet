@@ -131,6 +131,18 @@ pub spec fn Scans.scan_count(self, page: Page) -> Int {
   @listed.count(line => line.entry.page() == page and @counts(line.entry))
 }
 
+// Whether the list gives this label to an image that counts.
+spec fn Scans.has_image_of(self, label: Label) -> Bool {
+  any line in @listed { line.entry is :named(own, _) and own == label and @counts(line.entry) }
+}
+
+// Whether each extra's label in the list has an image that counts.
+pub spec fn Scans.has_every_extra(self) -> Bool {
+  every line in @listed {
+    if line.entry is :named(label, _) and label is :extra(_) { @has_image_of(label) }
+  }
+}
+
 pub proof fn counts_by_the_rules(scans: Scans, label: Label, image: Text) {
   require any line in scans.listed { line.entry == :named(label, image) }
 
