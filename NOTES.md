@@ -25,6 +25,8 @@ None.
 16. The formula that `insert` prints has exactly one more leaf than the given one. That leaf is
     single, and lies directly after LEAF. The same leaves are lost, even if they're renumbered.
 17. Every command accepts the formula that `insert` prints.
+18. `rescan` and `pages` never exit with 0 while an extra's label in the list has no image that
+    counts.
 
 ## Other rules
 - A formula is read only as UTF-8. Its spaces are the plain space, tab, CR and LF, so one with a
@@ -50,7 +52,9 @@ None.
   write "one rejection" to a line. The word ahead of that image has to end in lower-case `reject`.
 - The first rejection of a name that no scan has is named for that alone. A second rejection of it
   is named only for a slip in its reason, each time that it's repeated.
-- `draw` exits with 0 even if scans are missing or stray.
+- Each label that needs retaking is named once, as `pages` would print it, in the order of the labels'
+  first lines. One whose images all have two labels, with none rejected, is only named as strays.
+- `draw` exits with 0 even if scans are missing or stray, or extras need retaking.
 - `insert` checks the formula first, then LEAF, then the place, and the limits last. If both limits
   would be passed, it gives the gathering's.
 - LEAF has no spaces around it. One whose number is too large to read "isn't a leaf", as in a label.

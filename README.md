@@ -47,7 +47,7 @@ and notes sorted.
 | Exit code | Meaning |
 |-|-|
 | 0 | Done. For `rescan` and `pages`, the scans match the book exactly |
-| 1 | `rescan` or `pages` found strays, or pages that need rescanning. The whole list is still printed |
+| 1 | `rescan` or `pages` found strays, pages that need rescanning, or extras that need retaking. The whole list is still printed |
 | 2 | The command line, a file or the formula is wrong, or `insert` can't put a leaf there |
 | 3 | The Python module disagrees with the command, so no result is printed |
 | 4 | The output couldn't be written |
@@ -170,6 +170,19 @@ extra	[front cover]	1.tif
 its label and its image. A scan with no name is given by its line, and a page that `rescan` requests
 has `needs rescanning`. The extras that count follow, in the order of their lines.
 
+An extra's label *needs retaking* if one of its images is rejected and none counts. `draw`, `pages`
+and `rescan` name each such label on standard error, after the strays, and the last two exit with 1.
+If you don't want the extra, delete its lines, and the rejection of any name that only they had.
+**Where extras share a label, one that counts is enough,** so give each its own label if you need
+them all.
+
+```console
+$ echo 'reject 1.tif glare' >> scans
+
+$ tmp/main rescan book scans
+gatherings: [front cover] needs retaking, though an unwanted extra's lines can be deleted
+```
+
 ## What's proved
 
 The proofs start from what the formula, LEAF and each line of the scans were read as. Reading them is
@@ -229,6 +242,12 @@ numbers, is only tested.
 - Each surviving page has one row, and no other page has any. Only extras follow them, and none that
   counts is left out.
 
+**The extras.**
+
+- A label is found to need retaking just when one of its images is rejected and none counts.
+- `rescan` and `pages` never exit with 0 while an extra's label in the list has no image that counts.
+  That they do exit with 0 for a complete list is only tested.
+
 **Line endings.** A list is converted to the same text whether all its lines end in LF, in CR LF or
 in CR, and the endings never decide whether it's taken for UTF-16. Mixed endings are only tested,
 and so is that each command uses the converted text.
@@ -249,10 +268,11 @@ module. It's proved that no command gets around that comparison:
 - Input: that each command opens the files it was given, which texts aren't formulas, that reading
   gives up on size only past 20000 gatherings, that a refusal is quick, and which lists are taken for
   UTF-16.
-- Answers: the counts of leaves, that every stray is named, the order of pages and of extras, line
-  numbers, and the name that `insert` gives for the new leaf and its warning to relabel.
+- Answers: the counts of leaves, that every stray is named, the order of pages, extras and
+  retakes, line numbers, and the name that `insert` gives for the new leaf and its warning to
+  relabel.
 - Output: the standard form, what a line of `rescan` says after its label, the drawing, the table of
-  counts, the messages and the exit codes.
+  counts, the messages and the rest of the exit codes.
 - The Python module.
 
 On a book of 20000 leaves, each command takes under a second, whatever the size of its gatherings,

@@ -1,12 +1,16 @@
 // Reads one line of a list of scans, without looking at the other lines or at the book.
 //
 //     entry = label [ "=" name ] | "[" word { word } "]" "=" name | "reject" name { word }
+import printf
 import unicode
 import ./book { Page }
 import ./formula { byte_order_mark }
 
 // What an image is of. An extra is of no page, and its words are kept without their brackets.
 pub type Label = page(Page) | extra(Text)
+
+// An extra's label as it's printed.
+pub fn bracketed(words: Str) -> Text { "[{printf.replace_control_chars(words)}]" }
 
 pub type Entry =
   | blank

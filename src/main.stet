@@ -125,7 +125,7 @@ fn warn(messages: [Text]) {
 
 fn print_drawing(volume: Book, scanned: Scans?) {
   print(drawing.draw(volume, scanned))
-  if scanned is some(known) { warn(known.strays(volume)) }
+  if scanned is some(known) { warn(known.warnings(volume)) }
 }
 
 fn rescan(volume: Book, scanned: Scans) -> u8 {
@@ -138,11 +138,13 @@ fn list_pages(volume: Book, scanned: Scans) -> u8 {
   check_scans(volume, scanned)
 }
 
-// Names the strays, and returns the exit code.
+// Names the strays and the extras to retake, and returns the exit code.
 fn check_scans(volume: Book, scanned: Scans) -> u8 {
-  strays = scanned.strays(volume)
-  warn(strays)
-  if strays.is_empty() and scanned.rescans(volume).is_empty() { 0 } else { 1 }
+  claim if result == 0 { scanned.has_every_extra() }
+
+  warnings = scanned.warnings(volume)
+  warn(warnings)
+  if warnings.is_empty() and scanned.rescans(volume).is_empty() { 0 } else { 1 }
 }
 
 fn print_tidied(file: cli.File) {

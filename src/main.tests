@@ -559,14 +559,17 @@ test "rescan gives a page's rejected images in the order of their scans" with sc
 test "an extra is a stray only if its image has two labels" with scenarios {
   with_book("A^1", () => {
     input = "A1r\nA1v\n[a b] = 1\n[a  b] = 1\n[a b] = 2\n[c] = 3\nreject 3\n"
-    expect run_command("rescan book -", input: input) == CommandResult {}
+    expect run_command("rescan book -", input: input)
+      == CommandResult { exit_code: 1, stderr: retake_message("[c]") }
+    expect run_command("rescan book -", input: input + "[c] = 4\n") == CommandResult {}
     expect run_command("rescan book -", input: input + "[A b] = 2\n") == CommandResult {
       exit_code: 1,
       stderr: """
         gatherings: line 5: [a b] = 2 doesn't count, since 2 has two labels or more
         gatherings: line 8: [A b] = 2 doesn't count, since 2 has two labels or more
 
-        """,
+        """
+        + retake_message("[c]"),
     }
   })
 }
@@ -679,6 +682,7 @@ test "pages prints the whole list when some need rescanning" with scenarios {
         4\tA2v\td.tif
 
         """,
+      stderr: retake_message("[spine]"),
     }
   })
 }

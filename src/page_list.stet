@@ -1,5 +1,4 @@
 // The list from which the digital copy is assembled.
-import printf
 import ./book { Book, Page }
 import ./entries { Label }
 import ./scans { Scans }
@@ -14,7 +13,7 @@ pub fn write(volume: Book, scanned: Scans) -> Text {
   for at, row in rows(volume, scanned) {
     place = match row.label {
       :page(page) => "{at + 1}\t{page.label()}"
-      :extra(words) => "extra\t[{printf.replace_control_chars(words)}]"
+      :extra(words) => "extra\t{entries.bracketed(words)}"
     }
 
     list.add("{place}\t{row.source.text()}\n")

@@ -133,7 +133,9 @@ pub spec fn Scans.scan_count(self, page: Page) -> Int {
 
 // Whether the list gives this label to an image that counts.
 spec fn Scans.has_image_of(self, label: Label) -> Bool {
-  any line in @listed { line.entry is :named(own, _) and own == label and @counts(line.entry) }
+  any line in @listed {
+    line.entry is :named(own, _) and own == label and @counts(line.entry)
+  }
 }
 
 // Whether each extra's label in the list has an image that counts.
@@ -295,8 +297,50 @@ proof fn one_more_line(text: [u8], line: [u8]) {
   if not text.is_empty() { parts_join(text[..text.size - 1], '\n', []) }
 }
 
+// The extras' labels that need retaking, in the order of their first lines.
+fn Scans.retakes(self) -> List<Text> {
+  claim every words: Text {
+    result.has(words)
+      == (not @has_image_of(:extra(words)) and any line in @listed {
+        line.entry is :named(label, image) and label == :extra(words) and @is_rejected(image)
+      })
+  }
+
+  var labeled = Set<Text>(), rejected = Set<Text>(), counting = Set<Text>()
+  for at, line in @listed {
+    invariant labeled.has_all(rejected)
+    invariant every words: Text {
+      rejected.has(words) == any done in @listed[..at] {
+        done.entry is :named(label, image) and label == :extra(words) and @is_rejected(image)
+      }
+    }
+
+    invariant every words: Text {
+      counting.has(words) == any done in @listed[..at] {
+        done.entry is :named(label, _) and label == :extra(words) and @counts(done.entry)
+      }
+    }
+
+    :named(:extra(words), image) = line.entry else continue
+    labeled.add(words)
+    if @rejections.has(image) { rejected.add(words) }
+    if @counts(line.entry) { counting.add(words) }
+  }
+
+  labeled.keys().filter(words => rejected.has(words) and not counting.has(words))
+}
+
+// What's wrong with the list, apart from the pages to scan again.
+pub fn Scans.warnings(self, volume: Book) -> List<Text> {
+  claim if result.is_empty() { @has_every_extra() }
+
+  @strays(volume) + @retakes().map(words => {
+    "{entries.bracketed(words)} needs retaking, though an unwanted extra's lines can be deleted"
+  })
+}
+
 // Describes each stray, in the order of the lines.
-pub fn Scans.strays(self, volume: Book) -> List<Text> {
+fn Scans.strays(self, volume: Book) -> List<Text> {
   @listed.filter_map(line => {
     reason = try @why_stray(line, volume)
     printf.replace_control_chars("line {line.number}: {entries.plain_text(line.written)} {reason}")
