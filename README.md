@@ -95,6 +95,14 @@ pi^1 A^2 B^4(B1+2, -B3)
 gatherings: the new leaf is B1+2
 ```
 
+**Never write `insert book A1 > book`.** The shell empties the file before the command starts, and
+the formula is lost. The same goes for `tidy`. Save to a second file, and replace the first only if
+the command succeeded:
+
+```sh
+tmp/main insert book A1 > book.new && mv book.new book
+```
+
 LEAF is a leaf's name, such as `B4` or `B4+2`, and may be lost. `B0` is the very front of B. The new
 leaf shares the note of any single leaves that it lies next to. It's refused if it would be inside
 an inserted sheet, or would take the gathering or the book over its limit.

@@ -29,3 +29,11 @@ grep -q "line 13: .* isn't a label" err
 
 exits_with 2 count missing
 grep -q 'no such file' err
+
+# README.md's way to save a new formula keeps the old one if insert refuses.
+save_with_leaf() { "$PROGRAM" insert book "$1" > book.new 2> err && mv book.new book; }
+echo 'A^2' > book
+save_with_leaf A1
+test "$(cat book)" = 'A^2(A1+1)'
+if save_with_leaf A3; then echo "A3 wasn't refused"; exit 1; fi
+test "$(cat book)" = 'A^2(A1+1)'
