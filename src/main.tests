@@ -520,6 +520,40 @@ test "a reason may begin with a rejected image, or mention one that's in use" wi
   })
 }
 
+const rejection_form = "since a rejection is \"reject\" in lower case and then a name, in UTF-8"
+
+test "a rejection that can't be read says that it rejects nothing" with scenarios {
+  (line, quoted) = each(
+    (concat(["Reject 2.tif"]), "Reject 2.tif"),
+    (concat(["reject 2.tif ab", [0xee], "m", [0xe9]]), "reject 2.tif ab\u{fffd}m\u{fffd}"),
+  )
+  with_book("A^1\n", () => {
+    write_file("scans", concat(["A1r = 1.tif\nA1v = 2.tif\n", line, "\n"]))
+    expect run_command("pages book scans") == CommandResult {
+      exit_code: 1,
+      stdout: "1\tA1r\t1.tif\n2\tA1v\t2.tif\n",
+      stderr: "gatherings: line 3: {quoted} rejects nothing, {rejection_form}\n",
+    }
+  })
+}
+
+test "in a list with no names too, just the first word marks a failed rejection" with scenarios {
+  with_book("A^1", () => {
+    input = "A1r\nA1v\nREJECT\nrejected 1\nplease reject 1\nreject=1\nreject1r\n"
+    expect run_command("rescan book -", input: input) == CommandResult {
+      exit_code: 1,
+      stderr: """
+        gatherings: line 3: REJECT rejects nothing, {rejection_form}
+        gatherings: line 4: rejected 1 isn't a label, such as A1r or A1+1v
+        gatherings: line 5: please reject 1 isn't a label, such as A1r or A1+1v
+        gatherings: line 6: reject=1 isn't a label, such as A1r or A1+1v
+        gatherings: line 7: reject1r isn't in the book
+
+        """,
+    }
+  })
+}
+
 test "a control character in a reason rejects the image, but isn't printed" with scenarios {
   with_book("A^1", () => {
     expect run_command("rescan book -", input: "A1r = 1\nA1v\nreject 1 \u{1b}[2J\n")
