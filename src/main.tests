@@ -2,6 +2,7 @@
 import sim
 import server/scenarios { CommandResult, read_file, run_command, start_command, write_file }
 import ./book { LeafCount }
+import ./entries
 import ./gathering { Insertion }
 import ./helpers { add_leaves }
 import ./old_reader { OldReader }
@@ -551,6 +552,40 @@ test "in a list with no names too, just the first word marks a failed rejection"
 
         """,
     }
+  })
+}
+
+// What may be typed after the word of a rejection, rightly or not.
+table Scrap | bytes: [u8] {
+  image     | "2.tif"
+  space     | " "
+  no_break  | "\u{a0}"
+  equals    | "="
+  reason    | " glare"
+  latin_1   | [0xe9]
+  control   | [0x1b]
+}
+
+type LetterIndex = Int where 0 <= it <= 5
+
+test "a line that begins as a rejection either works or says that it doesn't" (
+  ahead: Padding,
+  has_mark: Bool,
+  capitals: List<LetterIndex>,
+  scraps: List<Scrap>,
+) with scenarios {
+  var word = copy "reject".bytes
+  for at in capitals { word[at] = "REJECT"[at] }
+
+  mark = if has_mark { byte_order_mark } else { "" }
+  line = concat([mark, ahead.written, word, " ", scraps.flat_map(scrap => scrap.bytes)])
+  with_book("A^1", () => {
+    outcome = run_command("pages book -", input: concat(["A1r\nA1v = 2.tif\n", line]))
+    is_still_given = outcome.stdout.contains("2.tif")
+    expect outcome.exit_code == 1
+    expect outcome.stderr.contains("rejects nothing") == is_still_given
+    expect not outcome.stderr.contains("isn't a label")
+    if entries.read(line) == :unreadable { expect outcome.stderr.ends_with("{rejection_form}\n") }
   })
 }
 
