@@ -21,7 +21,8 @@ None.
     that the list labels as that page.
 14. `pages` says "needs rescanning" for just the pages that `rescan` requests, and neither lists a
     page of a lost leaf.
-15. A list with no named scans, extras or rejections gets the same answers as in earlier versions.
+15. A list with no named scans, extras or rejections gets the same answers as in earlier versions,
+    except for the message about a line that can't be read and whose first word is `reject`.
 16. The formula that `insert` prints has exactly one more leaf than the given one. That leaf is
     single, and lies directly after LEAF. The same leaves are lost, even if they're renumbered.
 17. Every command accepts the formula that `insert` prints.
@@ -46,8 +47,8 @@ None.
 - A rejected image with several labels is given as rejected for each of those pages.
 - A line whose image has two labels is named for that alone, even if its page is lost or isn't in
   the book.
-- A stray's message quotes its whole line. A line of no known kind "isn't a label", and is named
-  each time that it's repeated.
+- A stray's message quotes its whole line. A line of no known kind is named each time that it's
+  repeated. It "rejects nothing" if its first word is `reject` in any case, and else "isn't a label".
 - A rejection whose reason seems to reject another image gives the first such image, and says to
   write "one rejection" to a line. The word ahead of that image has to end in lower-case `reject`.
 - The first rejection of a name that no scan has is named for that alone. A second rejection of it

@@ -53,6 +53,12 @@ pub fn read(line: [u8]) -> Entry {
   read_rejection(text) else read_scan(text) else :unreadable
 }
 
+// Whether the line was probably meant as a rejection, even if it can't be read as one.
+pub fn begins_with_reject(line: [u8]) -> Bool {
+  text = plain_text(line)
+  unicode.words(text) is [first, ..] and first.equals_no_case_ascii("reject")
+}
+
 fn read_rejection(text: Str) -> Entry? {
   words = unicode.words(text)
   ["reject", name, ..] = words else return none

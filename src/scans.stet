@@ -366,6 +366,10 @@ fn Scans.why_stray(self, line: Line, volume: Book) -> Text? {
     return "doesn't reject {try @missed_image(reason)}, so write one rejection to a line"
   }
 
+  if entry is :unreadable and entries.begins_with_reject(line.written) {
+    return "rejects nothing, since a rejection is \"reject\" in lower case and then a name, in UTF-8"
+  }
+
   if entry.image() is some(image) {
     if @rejections.has(image) { return none }
     if @label_count(image) >= 2 { return "doesn't count, since {image} has two labels or more" }
