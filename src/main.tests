@@ -457,6 +457,24 @@ test "rejecting a name that no scan has is one stray" with scenarios {
   })
 }
 
+const nameless_advice = "; a scan with no name can't be rejected, so delete its line"
+
+test "trying to reject a scan with no name tells the way out" with scenarios {
+  (attempt, name) = each(("reject A1v", "A1v"), ("reject line 2", "line"))
+  with_book("A^1\n", () => {
+    write_file("scans", "A1r\nA1v\nA1v = 9.tif\n{attempt}\n")
+    expect run_command("rescan book scans") == CommandResult {
+      exit_code: 1,
+      stdout: "A1v  2 scans (lines 2, 3)\n",
+      stderr: "gatherings: line 4: {attempt} rejects nothing, "
+        + "since no scan has {name} as its name{nameless_advice}\n",
+    }
+
+    write_file("scans", "A1r\nA1v = 9.tif\n")
+    expect run_command("rescan book scans") == CommandResult {}
+  })
+}
+
 test "a rejection that ran into the line before it is noticed" with scenarios {
   with_book("A^1\n", () => {
     write_file(
