@@ -1129,6 +1129,7 @@ data Model {
 }
 
 fn Model.of(steps: [Step]) -> Model {
+  has_nameless = steps.any(step => step is :bare(:front | :back | :lost | :elsewhere))
   var model = Model {}
   for at, step in steps {
     line = at + 1
@@ -1139,7 +1140,8 @@ fn Model.of(steps: [Step]) -> Model {
       :bare(:cover | :spine) => model.strays.push((line, "isn't a label"))
       :bare(subject) => model.add(Counted { line, subject, given: "line {line}" })
       :reject(image, reason) => if not is_repeat and not is_named(steps, image) {
-        model.strays.push((line, "no scan has {image.name}"))
+        advice = if has_nameless { nameless_advice } else { "" }
+        model.strays.push((line, "no scan has {image.name} as its name{advice}"))
       } else if slips(reason).first_where(other => is_in_use(steps, other)) is some(missed) {
         model.strays.push((line, "doesn't reject {missed.name}, so write one rejection"))
       }
@@ -1217,6 +1219,7 @@ fn expect_as_modeled(steps: [Step]) {
     )
     for at, (line, words) in model.strays {
       expect messages[at].starts_with("gatherings: line {line}: ") and messages[at].contains(words)
+      expect messages[at].contains("delete its line") == words.contains("delete its line")
     }
 
     expect run_command("pages book scans") == CommandResult { ..outcome, stdout: pages }
