@@ -53,6 +53,8 @@ None.
   write "one rejection" to a line. The word ahead of that image has to end in lower-case `reject`.
 - The first rejection of a name that no scan has is named for that alone. A second rejection of it
   is named only for a slip in its reason, each time that it's repeated.
+- If any line is a bare label, even a stray one, each "no scan has" message adds that a scan with no
+  name can't be rejected, so "delete its line".
 - Each label that needs retaking is named once, as `pages` would print it, in the order of the labels'
   first lines. One whose images all have two labels, with none rejected, is only named as strays.
 - `draw` exits with 0 even if scans are missing or stray, or extras need retaking.

@@ -142,6 +142,9 @@ scan or extra has. `draw`, `pages` and `rescan` name strays on standard error.
 A rejection is `reject` in lower case and then a name, in UTF-8. So `Reject 2.tif`, or a reason with
 an accent saved in Latin-1, is a stray that "rejects nothing", and its image stays in use.
 
+A scan with no name can't be rejected, by its label or by its line's number. When you retake it,
+delete its line, or the page has two scans.
+
 Write one rejection to a line, since a line rejects only its own name. **A list has to end with a
 line break before another is joined to it,** or two lines run together. A rejection, even a second
 one of a name, is a stray if the name of an image that's still in use:

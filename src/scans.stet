@@ -19,10 +19,12 @@ pub type Scans {
   label_counts: Map<Text, Int> = Map(),
   // Each rejected image's first rejection.
   rejections: Map<Text, Rejection> = Map(),
+  has_bare_label: Bool = false,
 }
   claim every entry: Entry {
     if entry is :named(_, _) { @listed.count(line => line.entry == entry) <= 1 }
   }
+  claim @has_bare_label == @listed.any(line => line.entry is :bare(_))
   claim every image: Text { @rejections.has(image) == @is_rejected(image) }
   claim every image: Text {
     (@label_counts.get(image) else 0) == @listed.count(line => line.entry.image() == image)
@@ -95,6 +97,7 @@ fn Scans.add(edit self, take line: Line) {
     @listed.count(earlier => earlier.entry == line.entry) == 0
   }
 
+  if line.entry is :bare(_) { @has_bare_label = true }
   if line.entry.page() is some(page) { @by_page.get_or_insert(page, []).push(line) }
   if line.entry.image() is some(image) { @label_counts.increment(image) }
   if line.entry is :rejection(image, reason) and not @rejections.has(image) {
@@ -360,7 +363,9 @@ fn Scans.why_stray(self, line: Line, volume: Book) -> Text? {
   entry = line.entry
   if entry is :rejection(image, reason) {
     if @label_count(image) == 0 and not @is_second_rejection(line) {
-      return "rejects nothing, since no scan has {image} as its name"
+      unknown = "rejects nothing, since no scan has {image} as its name"
+      if not @has_bare_label { return unknown }
+      return "{unknown}; a scan with no name can't be rejected, so delete its line"
     }
 
     return "doesn't reject {try @missed_image(reason)}, so write one rejection to a line"
