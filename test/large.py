@@ -47,6 +47,26 @@ for count, size in [(2000, 8), (40, 498)]:
         f"{at + 1}\t{label}\tretakes/{at}.tif" for at, label in enumerate(labels)
     ]
 
+# Each page of the last book comes with two strays and a rejected extra. The one bare label is last.
+retake = "needs retaking, though an unwanted extra's lines can be deleted"
+nameless = "a scan with no name can't be rejected, so delete its line"
+listed, strays, extras = [], [], []
+for at, label in enumerate(labels):
+    listed += [f"{label} = {at}", f"[plate {at}] = p{at}", f"reject p{at}"]
+    extras.append(f"[plate {at}] {retake}")
+    for line, message in [
+        (f"reject p{at} dimreject {at}", f"doesn't reject {at}, so write one rejection to a line"),
+        (f"reject x{at}", f"rejects nothing, since no scan has x{at} as its name; {nameless}"),
+    ]:
+        listed.append(line)
+        strays.append(f"line {len(listed)}: {line} {message}")
+
+Path("scans").write_text("\n".join([*listed, labels[0]]))
+warnings = "".join(f"gatherings: {message}\n" for message in strays + extras)
+assert len(lines(1, "rescan", "book", "scans", stderr=warnings)) == 1
+assert len(lines(1, "pages", "book", "scans", stderr=warnings)) == len(labels)
+assert lines(0, "draw", "book", "scans", stderr=warnings)[0] == "Gathering A"
+
 # The last leaf that a book has room for goes ahead of 497 lost ones, in the last of its gatherings.
 losses = [f"-2R1+{extra}" for extra in range(1, 499)]
 Path("book").write_text(f"A-2Q^500 2R^2(2R1+497, {', '.join(losses[:-1])})")
