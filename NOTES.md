@@ -48,15 +48,18 @@ None.
 - A line whose image has two labels is named for that alone, even if its page is lost or isn't in
   the book.
 - A stray's message quotes its whole line. A line of no known kind is named each time that it's
-  repeated. It "rejects nothing" if its first word is `reject` in any case, and else "isn't a label".
+  repeated. It "rejects nothing" if its first word is `reject`, whatever its case, and otherwise
+  "isn't a label".
 - A rejection whose reason seems to reject another image gives the first such image, and says to
-  write "one rejection" to a line. The word ahead of that image has to end in lower-case `reject`.
+  write "one rejection" to a line. In a reason, only a lower-case `reject` is taken for the start
+  of a joined line.
 - The first rejection of a name that no scan has is named for that alone. A second rejection of it
   is named only for a slip in its reason, each time that it's repeated.
 - If any line is a bare label, even a stray one, each "no scan has" message adds that a scan with no
   name can't be rejected, so "delete its line".
-- Each label that needs retaking is named once, as `pages` would print it, in the order of the labels'
-  first lines. One whose images all have two labels, with none rejected, is only named as strays.
+- Each label that needs retaking is named once, as `pages` would print it, in the order of the
+  labels' first lines. If none of its images is rejected but all have two labels, its lines are just
+  strays.
 - `draw` exits with 0 even if scans are missing or stray, or extras need retaking.
 - `insert` checks the formula first, then LEAF, then the place, and the limits last. If both limits
   would be passed, it gives the gathering's.

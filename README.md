@@ -259,8 +259,8 @@ numbers, is only tested.
 **The extras.**
 
 - A label is found to need retaking just when one of its images is rejected and none counts.
-- `rescan` and `pages` never exit with 0 while an extra's label in the list has no image that counts.
-  That they do exit with 0 for a complete list is only tested.
+- `rescan` and `pages` never exit with 0 while an extra's label in the list has no image that
+  counts. That they do exit with 0 for a complete list is only tested.
 
 **Line endings.** A list is converted to the same text whether all its lines end in LF, in CR LF or
 in CR, and the endings never decide whether it's taken for UTF-16. Mixed endings are only tested,

@@ -372,7 +372,8 @@ fn Scans.why_stray(self, line: Line, volume: Book) -> Text? {
   }
 
   if entry is :unreadable and entries.begins_with_reject(line.written) {
-    return "rejects nothing, since a rejection is \"reject\" in lower case and then a name, in UTF-8"
+    form = "a rejection is \"reject\" in lower case and then a name, in UTF-8"
+    return "rejects nothing, since {form}"
   }
 
   if entry.image() is some(image) {
