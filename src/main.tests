@@ -905,6 +905,14 @@ test "insert says when the new leaf takes another's name" with scenarios {
   (text, leaf, printed, added, moved, original) = each(
     ("A^4(A0+2)\n", "A0", "A^4(A0+3)\n", "A0+1", "A0+2", "A0"),
     ("A^4(A4+^2, A4+1)\n", "A4+2", "A^4(A4+^2, A4+2)\n", "A4+3", "A4+4", "A4"),
+    (
+      "A^2(A1+^2, A2+1, -A1+2, -A2+1)\n",
+      "A1",
+      "A^2(A1+1, A1+^2, A2+1, -A1+3, -A2+1)\n",
+      "A1+1",
+      "A1+2",
+      "A1",
+    ),
   )
   with_book(text, () => {
     expect run_command("insert book {leaf}") == CommandResult {
@@ -1267,5 +1275,96 @@ test "joining two lists never loses a rejection unnoticed" (
         expect outcome.exit_code == 1 and not outcome.stderr.is_empty()
       }
     }
+  })
+}
+
+test "count follows a run into the next round" with scenarios {
+  with_book("\u{feff}*^2 Z-2A^4(-Z2, 2A0+1, 2A2+^2, -2A2+2)\r\n", () => {
+    expect run_command("count book") == CommandResult {
+      stdout: """
+        gathering  original  inserted  lost  surviving
+        *                 2         0     0          2
+        Z                 4         0     1          3
+        2A                4         3     1          6
+        all              10         3     2         11
+
+        """,
+    }
+  })
+}
+
+test "draw shows a loss in nested inserted sheets" with scenarios {
+  with_book("A^2(A1+^4, A1+1, -A1+1)\n", () => {
+    expect run_command("draw book") == CommandResult {
+      stdout: """
+        Gathering A
+        ┌───────── A1    with A2
+        │ ┌······· A1+1  lost, was with A1+4
+        │ │ ┌───── A1+2  with A1+3
+        │ │ └───── A1+3  with A1+2
+        │ └─────── A1+4  with lost A1+1
+        │  ─────── A1+5  single
+        └───────── A2    with A1
+
+        """,
+    }
+  })
+}
+
+test "rescan asks for an inserted leaf's page, and never for a lost leaf's" with scenarios {
+  with_book("A^2(A1+1, -A2)\n", () => {
+    write_file("scans", "A1r\nA2r\nA1+01v\n")
+    expect run_command("rescan book scans") == CommandResult {
+      exit_code: 1,
+      stdout: "A1v    no scan\nA1+1r  no scan\n",
+      stderr: "gatherings: line 2: A2r is on a leaf recorded as lost\n",
+    }
+  })
+}
+
+test "tidy doesn't move a note that follows the wrong gathering" with scenarios {
+  with_book("A^8\nB-C^8(-A1)\n", () => {
+    expect run_command("tidy book") == CommandResult {
+      exit_code: 2,
+      stderr: "gatherings: book:2:8: a note about A has to follow that gathering\n",
+    }
+  })
+}
+
+test "extras that share an image are strays, and don't need retaking" with scenarios {
+  with_book("A^1\n", () => {
+    write_file("scans", "A1r = 1\nA1v = 2\n[spine] = 3\n[edge] = 3\n[edge] = 4\n")
+    expect run_command("pages book scans") == CommandResult {
+      exit_code: 1,
+      stdout: "1\tA1r\t1\n2\tA1v\t2\nextra\t[edge]\t4\n",
+      stderr: """
+        gatherings: line 3: [spine] = 3 doesn't count, since 3 has two labels or more
+        gatherings: line 4: [edge] = 3 doesn't count, since 3 has two labels or more
+
+        """,
+    }
+  })
+}
+
+test "a rejected image with two labels is given as rejected for both pages" with scenarios {
+  with_book("A^1\n", () => {
+    input = "A1r = 1\nA1v = 1\n[cover] = 2\nreject 1 glare\nreject 9\nreject 9 2\n"
+    expect run_command("rescan book -", input: input) == CommandResult {
+      exit_code: 1,
+      stdout: "A1r  rejected (1: glare)\nA1v  rejected (1: glare)\n",
+      stderr: """
+        gatherings: line 5: reject 9 rejects nothing, since no scan has 9 as its name
+        gatherings: line 6: reject 9 2 doesn't reject 2, so write one rejection to a line
+
+        """,
+    }
+  })
+}
+
+test "pages prints no byte-order mark or odd space from the list" with scenarios {
+  with_book("A^1\n", () => {
+    input = "\u{feff}A1r\r\n\u{feff}[scale  = 1:1]=s.tif\r\nA1v\u{a0}=\u{a0}v.tif"
+    expect run_command("pages book -", input: input)
+      == CommandResult { stdout: "1\tA1r\tline 1\n2\tA1v\tv.tif\nextra\t[scale = 1:1]\ts.tif\n" }
   })
 }
