@@ -34,7 +34,7 @@ class Gathering:
     size: int
     # Each is (after, leaves, is_folded), so D4+^2 is (4, 2, True).
     insertions: list = field(default_factory=list)
-    # Each is (number, extra), so -D3 is (3, 0) and -D4+1 is (4, 1).
+    # Each is (number, suffix), so -D3 is (3, 0) and -D4+1 is (4, 1).
     lost: list = field(default_factory=list)
 
 
@@ -123,8 +123,8 @@ def _write_run(run):
         # The sort is stable, since the order of insertions after one leaf decides their names.
         for after, leaves, is_folded in sorted(gathering.insertions, key=lambda each: each[0]):
             notes.append(f"{gathering.signature}{after}+{'^' if is_folded else ''}{leaves}")
-        for number, extra in sorted(gathering.lost):
-            notes.append(f"-{gathering.signature}{number}{f'+{extra}' if extra else ''}")
+        for number, suffix in sorted(gathering.lost):
+            notes.append(f"-{gathering.signature}{number}{f'+{suffix}' if suffix else ''}")
     return f"{names}^{run[0].size}" + (f"({', '.join(notes)})" if notes else "")
 
 
@@ -172,8 +172,8 @@ def _count(gathering):
         ends_in_singles[after] = not is_folded
         inserted[after] = inserted.get(after, 0) + leaves
 
-    for number, extra in gathering.lost:
-        if not (extra <= inserted.get(number, 0) if extra else 1 <= number <= size):
+    for number, suffix in gathering.lost:
+        if not (suffix <= inserted.get(number, 0) if suffix else 1 <= number <= size):
             raise FormulaError(f"{name} has lost a leaf that it never had")
     if len(set(gathering.lost)) < len(gathering.lost):
         raise FormulaError(f"{name} has lost the same leaf twice")

@@ -100,8 +100,8 @@ pub data LeafCount { signature: Text, original: Int, inserted: Int, lost: Int, s
 pub fn Book.leaf_counts(self) -> List<LeafCount> {
   @gatherings.map((signature, bundle) => LeafCount {
     signature,
-    original: bundle.leaves.count(leaf => leaf.extra == 0),
-    inserted: bundle.leaves.count(leaf => leaf.extra > 0),
+    original: bundle.leaves.count(leaf => leaf.suffix == 0),
+    inserted: bundle.leaves.count(leaf => leaf.suffix > 0),
     lost: bundle.lost.size,
     surviving: bundle.leaves.count(leaf => not bundle.lost.has(leaf)),
   })

@@ -132,7 +132,7 @@ fn read_insertion(edit scanner: Scanner) -> Insertion {
 
 fn read_leaf(edit scanner: Scanner) -> Leaf {
   number = read_number(edit scanner)
-  Leaf { number, extra: if scanner.eat("+") { read_positive(edit scanner) } else { 0 } }
+  Leaf { number, suffix: if scanner.eat("+") { read_positive(edit scanner) } else { 0 } }
 }
 
 fn read_signature(edit scanner: Scanner) -> Signature {

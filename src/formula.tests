@@ -18,7 +18,7 @@ test "each note goes to the gathering that it names" {
         Insertion { after: 4, leaves: 2 },
         Insertion { after: 0, leaves: 4, is_folded: true },
       ],
-      lost: [Leaf { number: 4, extra: 1 }],
+      lost: [Leaf { number: 4, suffix: 1 }],
     },
     Description { signature: "B", size: 8, lost: [Leaf { number: 3 }] },
   ]
@@ -56,12 +56,12 @@ test "too many empty gatherings are refused, but not as too large" {
 }
 
 expect read_label("2A04+1v")
-  == Page { signature: "2A", leaf: Leaf { number: 4, extra: 1 }, side: :back }
+  == Page { signature: "2A", leaf: Leaf { number: 4, suffix: 1 }, side: :back }
 
 expect read_label(each("", "A1", "Ar", "1r", "A1R", "A1+0r", "A1rv", "A1 r", "A1r.tif")) is none
 
-test "a page's label reads back as that page" (number: Size, extra: Size, side: Side) {
-  page = Page { signature: each("A", "r", "12v", "pi", "**"), leaf: Leaf { number, extra }, side }
+test "a page's label reads back as that page" (number: Size, suffix: Size, side: Side) {
+  page = Page { signature: each("A", "r", "12v", "pi", "**"), leaf: Leaf { number, suffix }, side }
   expect read_label(page.label()) == page
 }
 
@@ -90,11 +90,11 @@ test "a label that's one edit away is never taken for another page" {
   }
 }
 
-expect read_place("2A04+01") == Place { signature: "2A", leaf: Leaf { number: 4, extra: 1 } }
+expect read_place("2A04+01") == Place { signature: "2A", leaf: Leaf { number: 4, suffix: 1 } }
 expect read_place(each("B0", "B00")) == Place { signature: "B", leaf: Leaf { number: 0 } }
 expect read_place(each("", "B", "4", "B4r", "B4+0", "B4+", "B4+^2", "-B4", "B4 ", "02B4")) is none
 
-test "a leaf's name reads back as that leaf" (number: Size, extra: Size) {
-  place = Place { signature: each("A", "r", "12v", "pi", "**"), leaf: Leaf { number, extra } }
+test "a leaf's name reads back as that leaf" (number: Size, suffix: Size) {
+  place = Place { signature: each("A", "r", "12v", "pi", "**"), leaf: Leaf { number, suffix } }
   expect read_place(place.name()) == place
 }

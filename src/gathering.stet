@@ -3,15 +3,15 @@
 
 pub const max_gathering_leaves = 500
 
-// D4 is { number: 4 }, and D4+1, the first leaf inserted after it, is { number: 4, extra: 1 }. So
+// D4 is { number: 4 }, and D4+1, the first leaf inserted after it, is { number: 4, suffix: 1 }. So
 // an original leaf keeps its name whatever is added or lost, and names sort in the order of the
 // book.
-pub data Leaf { number: Int, extra: Int = 0 }
+pub data Leaf { number: Int, suffix: Int = 0 }
 
 pub Leaf is Ordered
 
 pub fn Leaf.name(self, signature: Str) -> Text {
-  if @extra == 0 { "{signature}{@number}" } else { "{signature}{@number}+{@extra}" }
+  if @suffix == 0 { "{signature}{@number}" } else { "{signature}{@number}+{@suffix}" }
 }
 
 // Leaves that were added after an original one, or at the front if `after` is 0. They're either
@@ -45,7 +45,7 @@ pub type Gathering {
     leaf != partner and @leaves.has(leaf) and @partners.get(partner) == leaf
   }
   claim every leaf in @lost { @leaves.has(leaf) }
-  claim every leaf in @leaves { leaf.extra <= (@inserted_after.get(leaf.number) else 0) }
+  claim every leaf in @leaves { leaf.suffix <= (@inserted_after.get(leaf.number) else 0) }
   claim every _, count in @inserted_after { count >= 0 }
 
 // The first leaf shares a sheet with the last, the second with the one before that, and so on.
@@ -53,7 +53,7 @@ pub spec fn is_nested(partners: Map<Leaf, Leaf>, size: Size) -> Bool {
   size == 1 or every number in 1..=size {
     partners.get(Leaf { number }) is some(partner)
       and partner.number == size + 1 - number
-      and partner.extra == 0
+      and partner.suffix == 0
   }
 }
 
@@ -64,39 +64,39 @@ pub spec fn added_after(insertions: [Insertion], number: Int) -> Int {
 
 // Whether the formula gives this leaf, either as an original or in a note. It may be lost.
 pub spec fn Description.gives(self, leaf: Leaf) -> Bool {
-  if leaf.extra == 0 {
+  if leaf.suffix == 0 {
     1 <= leaf.number <= @size
   } else {
-    1 <= leaf.extra <= added_after(@insertions, leaf.number)
+    1 <= leaf.suffix <= added_after(@insertions, leaf.number)
   }
 }
 
-// The `extra` of the inserted leaf that shares this one's sheet, or none if there's no such leaf.
+// The suffix of the inserted leaf that shares this one's sheet, or none if there's no such leaf.
 // The leaves of a folded note pair up from the outside in.
-pub spec fn inserted_partner(insertions: [Insertion], number: Int, extra: Int) -> Int? {
+pub spec fn inserted_partner(insertions: [Insertion], number: Int, suffix: Int) -> Int? {
   claim if result is some(other) {
-    1 <= extra <= added_after(insertions, number) and 1 <= other <= added_after(insertions, number)
+    1 <= suffix <= added_after(insertions, number) and 1 <= other <= added_after(insertions, number)
   }
 
   note = insertions.last() else return none
   earlier = insertions[..insertions.size - 1]
   first = added_after(earlier, number) + 1
   last = first + note.leaves - 1
-  if note.after != number or not first <= extra <= last {
-    return inserted_partner(earlier, number, extra)
+  if note.after != number or not first <= suffix <= last {
+    return inserted_partner(earlier, number, suffix)
   }
 
-  if note.is_folded { first + last - extra } else { none }
+  if note.is_folded { first + last - suffix } else { none }
 }
 
 // Whether the formula gives the leaf this partner, or leaves it without one if that's none.
 pub spec fn Description.joins(self, leaf: Leaf, partner: Leaf?) -> Bool {
-  inserted = inserted_partner(@insertions, leaf.number, leaf.extra)
-  is_original_fold = leaf.extra == 0 and @size > 1 and @gives(leaf)
+  inserted = inserted_partner(@insertions, leaf.number, leaf.suffix)
+  is_original_fold = leaf.suffix == 0 and @size > 1 and @gives(leaf)
   match partner {
     none => not is_original_fold and inserted is none
-    some(other) if is_original_fold => other.extra == 0 and leaf.number + other.number == @size + 1
-    some(other) => other.number == leaf.number and inserted == other.extra
+    some(other) if is_original_fold => other.suffix == 0 and leaf.number + other.number == @size + 1
+    some(other) => other.number == leaf.number and inserted == other.suffix
   }
 }
 
@@ -168,10 +168,10 @@ pub fn Gathering.of(description: Description) -> Gathering {
 
     invariant every leaf: Leaf {
       gathering.leaves.has(leaf)
-        == if leaf.extra == 0 {
+        == if leaf.suffix == 0 {
           1 <= leaf.number <= size
         } else {
-          1 <= leaf.extra <= gathering.inserted_at(leaf.number)
+          1 <= leaf.suffix <= gathering.inserted_at(leaf.number)
         }
     }
 
@@ -230,7 +230,7 @@ fn Gathering.folded(size: Size) -> Gathering {
   proved require size == 1 or is_foldable(size)
   claim is_nested(result.partners, size) and result.lost.is_empty()
   claim every leaf: Leaf {
-    result.leaves.has(leaf) == (leaf.extra == 0 and 1 <= leaf.number <= size)
+    result.leaves.has(leaf) == (leaf.suffix == 0 and 1 <= leaf.number <= size)
   }
 
   claim result.leaves.size == size
@@ -247,7 +247,7 @@ fn Gathering.folded(size: Size) -> Gathering {
     invariant gathering.leaves.size == 2 * sheet
     invariant every leaf: Leaf {
       gathering.leaves.has(leaf)
-        == (leaf.extra == 0 and (1 <= leaf.number <= sheet or size - sheet < leaf.number <= size))
+        == (leaf.suffix == 0 and (1 <= leaf.number <= sheet or size - sheet < leaf.number <= size))
     }
 
     invariant every number in 1..=size {
@@ -264,8 +264,8 @@ fn Gathering.folded(size: Size) -> Gathering {
 
 fn Gathering.add_sheet(edit self, first: Leaf, second: Leaf) {
   proved require first != second and not @leaves.has(first) and not @leaves.has(second)
-  proved require first.extra <= @inserted_at(first.number)
-  proved require second.extra <= @inserted_at(second.number)
+  proved require first.suffix <= @inserted_at(first.number)
+  proved require second.suffix <= @inserted_at(second.number)
 
   @leaves.add(first)
   @leaves.add(second)
@@ -283,7 +283,8 @@ spec fn Gathering.grows_to(self, grown: Gathering, after: Int, count: Int) -> Bo
   })
     and every leaf: Leaf {
       grown.leaves.has(leaf)
-        == (@leaves.has(leaf) or (leaf.number == after and earlier < leaf.extra <= earlier + count))
+        == (@leaves.has(leaf)
+          or (leaf.number == after and earlier < leaf.suffix <= earlier + count))
     }
 }
 
@@ -304,9 +305,9 @@ fn Gathering.insert_single(edit self, after: Int) {
   claim identical(@partners, old @partners)
   claim @leaves.size == (old @leaves).size + 1
 
-  extra = @inserted_at(after) + 1
-  @inserted_after[after] = extra
-  @leaves.add(Leaf { number: after, extra })
+  suffix = @inserted_at(after) + 1
+  @inserted_after[after] = suffix
+  @leaves.add(Leaf { number: after, suffix })
 }
 
 fn Gathering.insert_sheets(edit self, after: Int, sheets: Size) {
@@ -317,7 +318,7 @@ fn Gathering.insert_sheets(edit self, after: Int, sheets: Size) {
     if not (old @leaves).has(leaf) {
       @partners.get(leaf) is some(partner)
         and partner.number == after
-        and leaf.extra + partner.extra == (old self).inserted_at(after) + 1 + @inserted_at(after)
+        and leaf.suffix + partner.suffix == (old self).inserted_at(after) + 1 + @inserted_at(after)
     }
   }
 
@@ -326,15 +327,15 @@ fn Gathering.insert_sheets(edit self, after: Int, sheets: Size) {
   @inserted_after[after] = last
   for sheet in 0..sheets {
     invariant every leaf: Leaf {
-      is_placed = first <= leaf.extra < first + sheet or last - sheet < leaf.extra <= last
+      is_placed = first <= leaf.suffix < first + sheet or last - sheet < leaf.suffix <= last
       @leaves.has(leaf) == ((old @leaves).has(leaf) or (leaf.number == after and is_placed))
     }
 
     invariant every leaf in old @leaves { @partners.get(leaf) == (old @partners).get(leaf) }
 
     @add_sheet(
-      Leaf { number: after, extra: first + sheet },
-      Leaf { number: after, extra: last - sheet },
+      Leaf { number: after, suffix: first + sheet },
+      Leaf { number: after, suffix: last - sheet },
     )
   }
 }

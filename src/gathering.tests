@@ -47,7 +47,7 @@ test "an impossible gathering is refused" {
   expect described(4, [Insertion { after: 1, leaves: 3, is_folded: true }]) fails :unfoldable(3)
   expect described(4, [Insertion { after: 5, leaves: 1 }]) fails :no_such_leaf(_)
   expect described(4, [], [Leaf { number: each(0, 5) }]) fails :no_such_leaf(_)
-  expect described(4, [], [Leaf { number: 1, extra: 1 }]) fails :no_such_leaf(_)
+  expect described(4, [], [Leaf { number: 1, suffix: 1 }]) fails :no_such_leaf(_)
   expect described(4, [], [Leaf { number: 1 }, Leaf { number: 1 }]) fails :lost_twice(_)
 }
 

@@ -8,7 +8,7 @@ spec fn numbering(leaf: Leaf) -> [u8] {
   claim every byte in result { '0' <= byte <= '9' or byte == '+' or byte == '-' }
 
   signed_decimal(leaf.number)
-    + if leaf.extra == 0 { [] } else { ['+'] + signed_decimal(leaf.extra) }
+    + if leaf.suffix == 0 { [] } else { ['+'] + signed_decimal(leaf.suffix) }
 }
 
 pub spec fn spelling(page: Page) -> [u8] {

@@ -982,8 +982,8 @@ data StackedLeaf { paper: Paper, is_lost: Bool = false }
 // The name of the leaf that has just been passed, or A0 if that's none.
 fn last_name(passed: [StackedLeaf]) -> Text {
   number = passed.count(leaf => leaf.paper == :original)
-  extra = passed.size - 1 - (passed.find_last_where(leaf => leaf.paper == :original) else -1)
-  if extra == 0 { "A{number}" } else { "A{number}+{extra}" }
+  suffix = passed.size - 1 - (passed.find_last_where(leaf => leaf.paper == :original) else -1)
+  if suffix == 0 { "A{number}" } else { "A{number}+{suffix}" }
 }
 
 fn losses_in(stack: [StackedLeaf]) -> List<Text> {

@@ -71,34 +71,34 @@ pub fn labeling(volume: Book, place: Place) -> List<Text> {
 }
 
 // What a leaf that's inserted directly after this one is called.
-fn behind(leaf: Leaf) -> Leaf { Leaf { ..leaf, extra: leaf.extra + 1 } }
+fn behind(leaf: Leaf) -> Leaf { Leaf { ..leaf, suffix: leaf.suffix + 1 } }
 
 fn add_to_gathering(description: Description, after: Leaf) -> Description {
   proved require description.is_possible()
   claim if succeeds { amends(description, result, after) }
   claim if succeeds { result.is_possible() == (description.leaf_count() < 500) }
 
-  spec is_there = description.gives(after) or (after.number == 0 and after.extra == 0)
+  spec is_there = description.gives(after) or (after.number == 0 and after.suffix == 0)
   claim (fails Refusal.not_in_book) == not is_there
   claim (fails Refusal.inside_sheet)
     == (is_there and is_inside_sheet(description.insertions, after))
 
   notes = description.insertions
   inserted = notes.sum(note => if note.after == after.number { note.leaves } else { 0 })
-  if not (0 <= after.number <= description.size and 0 <= after.extra <= inserted) {
+  if not (0 <= after.number <= description.size and 0 <= after.suffix <= inserted) {
     fail Refusal.not_in_book
   }
 
   // A loss has to follow its leaf to the new number, or another leaf would be lost in its place.
   lost = description.lost.map(leaf => {
-    if leaf.number == after.number and leaf.extra > after.extra { behind(leaf) } else { leaf }
+    if leaf.number == after.number and leaf.suffix > after.suffix { behind(leaf) } else { leaf }
   })
 
   Description { ..description, insertions: add_to_notes(notes, after), lost }
 }
 
 fn add_to_notes(notes: [Insertion], after: Leaf) -> List<Insertion> {
-  proved require 0 <= after.extra <= added_after(notes, after.number)
+  proved require 0 <= after.suffix <= added_after(notes, after.number)
   claim if is_inside_sheet(notes, after) { fails Refusal.inside_sheet } else { succeeds }
   claim if succeeds { adds_single(notes, result, after) }
   claim if succeeds and are_singles_apart(notes) { are_singles_apart(result) }
@@ -111,30 +111,30 @@ fn add_to_notes(notes: [Insertion], after: Leaf) -> List<Insertion> {
   single = Insertion { after: after.number, leaves: 1 }
   var amended = copy notes, passed = 0
   for at, note in notes {
-    invariant passed == added_after(notes[..at], after.number) and passed <= after.extra
+    invariant passed == added_after(notes[..at], after.number) and passed <= after.suffix
 
     // Single leaves just ahead of the new one would have taken it into their note already.
     invariant if notes[..at].last_where(done => done.after == after.number) is some(last) {
-      last.is_folded or passed < after.extra
+      last.is_folded or passed < after.suffix
     }
 
     if note.after != after.number { continue }
 
-    if not note.is_folded and after.extra <= passed + note.leaves {
+    if not note.is_folded and after.suffix <= passed + note.leaves {
       amended[at].leaves += 1
       proof one_more_leaf.sheets_stay(notes[..=at], notes[at + 1..], after.number)
       proof one_more_leaf.later_notes_move(notes[..=at], amended[..=at], notes[at + 1..], after)
       return amended
     }
 
-    if after.extra == passed {
+    if after.suffix == passed {
       amended.insert(at, single)
       proof one_more_leaf.sheets_stay(notes[..at], notes[at..], after.number)
       proof one_more_leaf.later_notes_move(notes[..at], notes[..at] + [single], notes[at..], after)
       return amended
     }
 
-    if after.extra < passed + note.leaves {
+    if after.suffix < passed + note.leaves {
       proof one_more_leaf.sheets_stay(notes[..=at], notes[at + 1..], after.number)
       prove gathering.inserted_partner(notes, after.number, passed + 1) == passed + note.leaves
       fail Refusal.inside_sheet

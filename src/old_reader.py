@@ -17,5 +17,5 @@ def _gathering(description):
         description.signature,
         description.size,
         [(each.after, each.leaves, each.is_folded) for each in description.insertions],
-        [(leaf.number, leaf.extra) for leaf in description.lost],
+        [(leaf.number, leaf.suffix) for leaf in description.lost],
     )

@@ -4,17 +4,17 @@ import ./book { Book, Place, are_signed, is_as_described }
 import ./gathering { Description, Gathering, Insertion, Leaf, added_after, inserted_partner }
 
 // The new leaf pushes back the later leaves in its place, so after A2, A2+1 becomes A2+2.
-spec fn new_extra(after: Leaf, number: Int, extra: Int) -> Int {
-  if number == after.number and extra > after.extra { extra + 1 } else { extra }
+spec fn new_suffix(after: Leaf, number: Int, suffix: Int) -> Int {
+  if number == after.number and suffix > after.suffix { suffix + 1 } else { suffix }
 }
 
 spec fn renames(after: Leaf, leaf: Leaf, renamed: Leaf) -> Bool {
-  renamed.number == leaf.number and renamed.extra == new_extra(after, leaf.number, leaf.extra)
+  renamed.number == leaf.number and renamed.suffix == new_suffix(after, leaf.number, leaf.suffix)
 }
 
 // Names sort in the order of the book, so no leaf can lie between these two.
 spec fn is_directly_after(after: Leaf, leaf: Leaf) -> Bool {
-  leaf.number == after.number and leaf.extra == after.extra + 1
+  leaf.number == after.number and leaf.suffix == after.suffix + 1
 }
 
 // There's one new leaf, which is single and isn't lost. Each other leaf is still there, with the
@@ -64,7 +64,7 @@ pub spec fn book_gains_leaf(plain: Book, grown: Book, place: Place) -> Bool {
 pub spec fn has_place(descriptions: [Description], place: Place) -> Bool {
   any description in descriptions {
     description.signature == place.signature
-      and (description.gives(place.leaf) or (place.leaf.number == 0 and place.leaf.extra == 0))
+      and (description.gives(place.leaf) or (place.leaf.number == 0 and place.leaf.suffix == 0))
   }
 }
 
@@ -83,8 +83,8 @@ pub spec fn is_full(descriptions: [Description], place: Place) -> Bool {
 
 // Whether an inserted sheet has one half at or ahead of this leaf, and the other behind it.
 pub spec fn is_inside_sheet(notes: [Insertion], after: Leaf) -> Bool {
-  any extra in 1..=after.extra {
-    inserted_partner(notes, after.number, extra) is some(partner) and partner > after.extra
+  any suffix in 1..=after.suffix {
+    inserted_partner(notes, after.number, suffix) is some(partner) and partner > after.suffix
   }
 }
 
@@ -95,8 +95,8 @@ pub spec fn adds_single(notes: [Insertion], amended: [Insertion], after: Leaf) -
       added_after(amended, number)
         == added_after(notes, number) + if number == after.number { 1 } else { 0 }
     })
-    and inserted_partner(amended, after.number, after.extra + 1) is none
-    and every number: Int, extra: Int { keeps_partner(notes, amended, after, number, extra) }
+    and inserted_partner(amended, after.number, after.suffix + 1) is none
+    and every number: Int, suffix: Int { keeps_partner(notes, amended, after, number, suffix) }
 }
 
 spec fn keeps_partner(
@@ -104,12 +104,12 @@ spec fn keeps_partner(
   amended: [Insertion],
   after: Leaf,
   number: Int,
-  extra: Int,
+  suffix: Int,
 ) -> Bool {
-  now = inserted_partner(amended, number, new_extra(after, number, extra))
-  match inserted_partner(notes, number, extra) {
+  now = inserted_partner(amended, number, new_suffix(after, number, suffix))
+  match inserted_partner(notes, number, suffix) {
     none => now is none
-    some(partner) => now == new_extra(after, number, partner)
+    some(partner) => now == new_suffix(after, number, partner)
   }
 }
 
@@ -117,7 +117,7 @@ spec fn keeps_partner(
 pub spec fn amends(plain: Description, amended: Description, after: Leaf) -> Bool {
   amended.signature == plain.signature
     and amended.size == plain.size
-    and 0 <= after.extra <= added_after(plain.insertions, after.number)
+    and 0 <= after.suffix <= added_after(plain.insertions, after.number)
     and adds_single(plain.insertions, amended.insertions, after)
     and amended.lost.size == plain.lost.size
     and every at, leaf in plain.lost { renames(after, leaf, amended.lost[at]) }
@@ -164,9 +164,9 @@ proof fn in_gathering(
 
 // Later notes don't change the sheets that earlier ones give. This is by induction on them.
 pub proof fn sheets_stay(ahead: [Insertion], behind: [Insertion], number: Int) {
-  claim every extra: Int {
-    if extra <= added_after(ahead, number) {
-      inserted_partner(ahead + behind, number, extra) == inserted_partner(ahead, number, extra)
+  claim every suffix: Int {
+    if suffix <= added_after(ahead, number) {
+      inserted_partner(ahead + behind, number, suffix) == inserted_partner(ahead, number, suffix)
     }
   }
 
@@ -180,7 +180,7 @@ pub proof fn later_notes_move(
   behind: [Insertion],
   after: Leaf,
 ) {
-  require adds_single(ahead, amended, after), after.extra <= added_after(ahead, after.number)
+  require adds_single(ahead, amended, after), after.suffix <= added_after(ahead, after.number)
   claim adds_single(ahead + behind, amended + behind, after)
 
   if behind.size > 0 {

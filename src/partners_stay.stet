@@ -31,13 +31,13 @@ spec fn merges(first: Insertion, second: Insertion, both: Insertion) -> Bool {
 
 // The note pushes back the leaves that later notes insert in the same place, so A2+1 may become
 // A2+2.
-spec fn Amendment.new_extra(self, number: Int, extra: Int) -> Int {
-  is_behind = number == @note.after and extra > added_after(@ahead, number)
-  if is_behind { extra + @note.leaves } else { extra }
+spec fn Amendment.new_suffix(self, number: Int, suffix: Int) -> Int {
+  is_behind = number == @note.after and suffix > added_after(@ahead, number)
+  if is_behind { suffix + @note.leaves } else { suffix }
 }
 
 spec fn Amendment.renames(self, leaf: Leaf, renamed: Leaf) -> Bool {
-  renamed.number == leaf.number and renamed.extra == @new_extra(leaf.number, leaf.extra)
+  renamed.number == leaf.number and renamed.suffix == @new_suffix(leaf.number, leaf.suffix)
 }
 
 // Each leaf is still there, with the same partner, or still with none.
@@ -96,10 +96,10 @@ proof fn in_one_gathering(
       }
     }
   } by {
-    in_one_place(amendment, amendment.behind, leaf.number, leaf.extra)
+    in_one_place(amendment, amendment.behind, leaf.number, leaf.suffix)
     if amendment.is_merged_in(amended.insertions) {
       both = amended.insertions[amendment.ahead.size - 1]
-      in_one_note(amendment, both, amendment.behind, renamed.number, renamed.extra)
+      in_one_note(amendment, both, amendment.behind, renamed.number, renamed.suffix)
     }
 
     prove 0
@@ -109,19 +109,19 @@ proof fn in_one_gathering(
 }
 
 // This is by induction on the notes that are behind the new one.
-proof fn in_one_place(amendment: Amendment, behind: [Insertion], number: Int, extra: Int) {
+proof fn in_one_place(amendment: Amendment, behind: [Insertion], number: Int, suffix: Int) {
   spec now = inserted_partner(
     amendment.ahead + [amendment.note] + behind,
     number,
-    amendment.new_extra(number, extra),
+    amendment.new_suffix(number, suffix),
   )
-  claim match inserted_partner(amendment.ahead + behind, number, extra) {
+  claim match inserted_partner(amendment.ahead + behind, number, suffix) {
     none => now is none
-    some(partner) => now == amendment.new_extra(number, partner)
+    some(partner) => now == amendment.new_suffix(number, partner)
   }
 
   if behind.size > 0 {
-    in_one_place(amendment, behind[..behind.size - 1], number, extra)
+    in_one_place(amendment, behind[..behind.size - 1], number, suffix)
   }
 }
 
@@ -131,15 +131,15 @@ proof fn in_one_note(
   both: Insertion,
   behind: [Insertion],
   number: Int,
-  extra: Int,
+  suffix: Int,
 ) {
   require amendment.ahead.last() is some(first) and merges(first, amendment.note, both)
 
   spec earlier = amendment.ahead[..amendment.ahead.size - 1]
-  claim inserted_partner(earlier + [both] + behind, number, extra)
-    == inserted_partner(amendment.ahead + [amendment.note] + behind, number, extra)
+  claim inserted_partner(earlier + [both] + behind, number, suffix)
+    == inserted_partner(amendment.ahead + [amendment.note] + behind, number, suffix)
 
   if behind.size > 0 {
-    in_one_note(amendment, both, behind[..behind.size - 1], number, extra)
+    in_one_note(amendment, both, behind[..behind.size - 1], number, suffix)
   }
 }

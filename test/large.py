@@ -68,7 +68,7 @@ assert len(lines(1, "pages", "book", "scans", stderr=warnings)) == len(labels)
 assert lines(0, "draw", "book", "scans", stderr=warnings)[0] == "Gathering A"
 
 # The last leaf that a book has room for goes ahead of 497 lost ones, in the last of its gatherings.
-losses = [f"-2R1+{extra}" for extra in range(1, 499)]
+losses = [f"-2R1+{suffix}" for suffix in range(1, 499)]
 Path("book").write_text(f"A-2Q^500 2R^2(2R1+497, {', '.join(losses[:-1])})")
 labeling = (
     "gatherings: the new leaf is 2R1+1\n"
