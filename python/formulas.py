@@ -97,7 +97,7 @@ def _number(digits):
         raise FormulaError(str(error)) from None
 
 
-def _place(signature):
+def _locate(signature):
     """Returns a signature's alphabet and its position in it, where 2A follows Z, or None."""
     parts = re.fullmatch(r"(\d*)(\D)", signature)
     for alphabet in ALPHABETS:
@@ -112,8 +112,8 @@ def _signature(alphabet, position):
 
 
 def _next(signature):
-    place = _place(signature)
-    return place and _signature(place[0], place[1] + 1)
+    found = _locate(signature)
+    return found and _signature(found[0], found[1] + 1)
 
 
 def _write_run(run):
@@ -131,7 +131,7 @@ def _write_run(run):
 def _signatures(first, last, size):
     if last is None:
         return [first]
-    start, end = _place(first), _place(last)
+    start, end = _locate(first), _locate(last)
     if not start or not end or start[0] != end[0] or start[1] >= end[1]:
         raise FormulaError(f"{first}-{last} isn't a run of signatures")
 

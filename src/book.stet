@@ -107,10 +107,10 @@ pub fn Book.leaf_counts(self) -> List<LeafCount> {
   })
 }
 
-// A leaf of the book, or the very front of a gathering if the leaf's numbers are both 0.
-pub data Place { signature: Text, leaf: Leaf }
+// Such as B4 or B4+2. The book may not have that leaf, and B0 stands for the very front of B.
+pub data LeafName { signature: Text, leaf: Leaf }
 
-pub fn Place.name(self) -> Text { @leaf.name(@signature) }
+pub fn LeafName.text(self) -> Text { @leaf.name(@signature) }
 
 pub table Side | letter: Str {
   front        | "r"  // recto

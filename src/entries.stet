@@ -66,14 +66,14 @@ fn read_rejection(text: Str) -> Entry? {
 }
 
 fn read_scan(text: Str) -> Entry? {
-  (label, some(rest)) = text.cut_last('=') else return :bare(try formula.read_label(text))
+  (label, some(rest)) = text.cut_last('=') else return :bare(try formula.read_page(text))
   name = unicode.trim(rest)
   if not is_name(name) { return none }
   :named(try read_label(unicode.trim(label)), name)
 }
 
 fn read_label(text: Str) -> Label? {
-  rest = text.strip_prefix("[") else return :page(try formula.read_label(text))
+  rest = text.strip_prefix("[") else return :page(try formula.read_page(text))
   inside = try rest.strip_suffix("]")
   words = unicode.words(inside)
   if words.is_empty() or inside.has('[') or inside.has(']') { return none }

@@ -7,7 +7,7 @@
 //     leaf    = signature number [ "+" number ]
 //     label   = leaf ( "r" | "v" )
 import scan { Scanner }
-import ./book { ImpossibleBook, Page, Place, Side, are_signed, max_book_leaves }
+import ./book { ImpossibleBook, LeafName, Page, Side, are_signed, max_book_leaves }
 import ./gathering { Description, Insertion, Leaf }
 import ./signatures { Run, Signature }
 
@@ -33,7 +33,7 @@ pub fn read(text: Str) -> List<Description> {
 }
 
 // Returns the page that a scan's label names, or none if it isn't written as a label.
-pub fn read_label(label: Str) -> Page? {
+pub fn read_page(label: Str) -> Page? {
   claim if label.is_empty() { result is none }
 
   var scanner = scan.new(label)
@@ -43,12 +43,12 @@ pub fn read_label(label: Str) -> Page? {
   Page { signature: signature.text(), leaf, side }
 }
 
-// Returns the place that a leaf's name stands for, or none if it isn't written as one.
-pub fn read_place(name: Str) -> Place? {
-  var scanner = scan.new(name)
+// Returns none if the text isn't written as a leaf's name.
+pub fn read_leaf_name(text: Str) -> LeafName? {
+  var scanner = scan.new(text)
   signature = read_signature(edit scanner) catch _ { return none }
   leaf = read_leaf(edit scanner) catch _ { return none }
-  if scanner.is_at_end() { Place { signature: signature.text(), leaf } } else { none }
+  if scanner.is_at_end() { LeafName { signature: signature.text(), leaf } } else { none }
 }
 
 fn read_run(edit scanner: Scanner, earlier: [Description]) -> List<Description> {

@@ -55,14 +55,14 @@ test "too many empty gatherings are refused, but not as too large" {
   expect refusal("*^0 A-870N^1") == "1:5 in *, folded sheets can't make 0 leaves"
 }
 
-expect read_label("2A04+1v")
+expect read_page("2A04+1v")
   == Page { signature: "2A", leaf: Leaf { number: 4, suffix: 1 }, side: :back }
 
-expect read_label(each("", "A1", "Ar", "1r", "A1R", "A1+0r", "A1rv", "A1 r", "A1r.tif")) is none
+expect read_page(each("", "A1", "Ar", "1r", "A1R", "A1+0r", "A1rv", "A1 r", "A1r.tif")) is none
 
 test "a page's label reads back as that page" (number: Size, suffix: Size, side: Side) {
   page = Page { signature: each("A", "r", "12v", "pi", "**"), leaf: Leaf { number, suffix }, side }
-  expect read_label(page.label()) == page
+  expect read_page(page.label()) == page
 }
 
 // Drops each zero that's in front of a leaf's number, or of an inserted leaf's.
@@ -84,17 +84,21 @@ test "a label that's one edit away is never taken for another page" {
     for replaced in 0..=min(1, sample.size - at) {
       for added in "0129AaRrv*-+^._ \u{663}".char_list().map(c => "{c}") + [""] {
         label = sample[..at] + added + sample[at + replaced..]
-        if read_label(label) is some(page) { expect page.label() == without_padding(label) }
+        if read_page(label) is some(page) { expect page.label() == without_padding(label) }
       }
     }
   }
 }
 
-expect read_place("2A04+01") == Place { signature: "2A", leaf: Leaf { number: 4, suffix: 1 } }
-expect read_place(each("B0", "B00")) == Place { signature: "B", leaf: Leaf { number: 0 } }
-expect read_place(each("", "B", "4", "B4r", "B4+0", "B4+", "B4+^2", "-B4", "B4 ", "02B4")) is none
+expect read_leaf_name("2A04+01")
+  == LeafName { signature: "2A", leaf: Leaf { number: 4, suffix: 1 } }
+
+expect read_leaf_name(each("B0", "B00")) == LeafName { signature: "B", leaf: Leaf { number: 0 } }
+
+expect read_leaf_name(each("", "B", "4", "B4r", "B4+0", "B4+", "B4+^2", "-B4", "B4 ", "02B4"))
+  is none
 
 test "a leaf's name reads back as that leaf" (number: Size, suffix: Size) {
-  place = Place { signature: each("A", "r", "12v", "pi", "**"), leaf: Leaf { number, suffix } }
-  expect read_place(place.name()) == place
+  name = LeafName { signature: each("A", "r", "12v", "pi", "**"), leaf: Leaf { number, suffix } }
+  expect read_leaf_name(name.text()) == name
 }

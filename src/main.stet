@@ -2,7 +2,7 @@
 import cli
 import io
 import system
-import ./book { Book, Place }
+import ./book { Book }
 import ./counts
 import ./drawing
 import ./formula { byte_order_mark }
@@ -144,7 +144,7 @@ fn check_scans(volume: Book, scanned: Scans) -> u8 {
 
   warnings = scanned.warnings(volume)
   warn(warnings)
-  if warnings.is_empty() and scanned.rescans(volume).is_empty() { 0 } else { 1 }
+  if warnings.is_empty() and scanned.pages_to_rescan(volume).is_empty() { 0 } else { 1 }
 }
 
 fn print_tidied(file: cli.File) {
@@ -153,12 +153,13 @@ fn print_tidied(file: cli.File) {
   print("{written}\n")
 }
 
-fn insert_leaf(file: cli.File, name: Str) {
+fn insert_leaf(file: cli.File, leaf: Str) {
   reading = read_formula(file)
-  place = formula.read_place(name) else fail bad_input("{name} isn't a leaf, such as B4 or B4+2")
-  written = new_leaf.write(reading.descriptions, place) catch e {
+  after =
+    formula.read_leaf_name(leaf) else fail bad_input("{leaf} isn't a leaf, such as B4 or B4+2")
+  written = new_leaf.write(reading.descriptions, after) catch e {
     fail match e {
-      Refusal(refusal) => bad_input(refusal.message(place))
+      Refusal(refusal) => bad_input(refusal.message(after))
       counts.Disagreement(disagreement) => disputed(file, disagreement)
     }
   }
@@ -166,17 +167,17 @@ fn insert_leaf(file: cli.File, name: Str) {
   output = "{written}\n"
   _ = accept(file, output)
   print(output)
-  warn(new_leaf.labeling(reading.volume, place))
+  warn(new_leaf.labeling(reading.volume, after))
 }
 
 fn run(command: Command) -> u8 {
   match command {
     :count(file) => print(counts.report(read_formula(file).volume.leaf_counts()))
-    :draw(file, labels) =>
-      print_drawing(read_formula(file).volume, labels.map(list => read_scans(list)))
+    :draw(file, scans_file) =>
+      print_drawing(read_formula(file).volume, scans_file.map(given => read_scans(given)))
     :insert(file, leaf) => insert_leaf(file, leaf.text())
-    :pages(file, labels) => return list_pages(read_formula(file).volume, read_scans(labels))
-    :rescan(file, labels) => return rescan(read_formula(file).volume, read_scans(labels))
+    :pages(file, scans_file) => return list_pages(read_formula(file).volume, read_scans(scans_file))
+    :rescan(file, scans_file) => return rescan(read_formula(file).volume, read_scans(scans_file))
     :tidy(file) => print_tidied(file)
   }
 

@@ -706,7 +706,7 @@ test "draw asks for a rejected extra, but exits with 0" with scenarios {
   })
 }
 
-test "retakes follow the strays, once each, in the order of their first lines" with scenarios {
+test "labels to retake follow the strays, once each, by their first lines" with scenarios {
   with_book("A^1(-A1)", () => {
     input =
       "[z] = 1\n[a\u{1b}] = 2\n[z] = 3\n[a\u{1b}] = 4\nreject 2\nreject 3\nreject 4\n[y] = 1\n"
@@ -1133,7 +1133,7 @@ data Model {
   counted: List<Counted> = [],
   rejected: List<(Subject, Text)> = [],
   strays: List<(Int, Text)> = [],
-  retakes: List<Subject> = [],
+  to_retake: List<Subject> = [],
 }
 
 fn Model.of(steps: [Step]) -> Model {
@@ -1176,7 +1176,7 @@ fn Model.of(steps: [Step]) -> Model {
         and subject is :cover | :spine
         and model.rejected.any(image => image.0 == subject)
         and not model.counted.any(scan => scan.subject == subject) {
-      model.retakes.push_unique(subject)
+      model.to_retake.push_unique(subject)
     }
   }
 
@@ -1217,13 +1217,13 @@ fn expect_as_modeled(steps: [Step]) {
     write_file("scans", steps.map(step => step.written()).join("\n"))
     outcome = run_command("rescan book scans")
     expect outcome.stdout == requests
-    is_complete = requests.is_empty() and model.strays.is_empty() and model.retakes.is_empty()
+    is_complete = requests.is_empty() and model.strays.is_empty() and model.to_retake.is_empty()
     expect outcome.exit_code == if is_complete { 0 } else { 1 }
 
     messages = outcome.stderr.lines()
-    expect messages.size == model.strays.size + model.retakes.size
+    expect messages.size == model.strays.size + model.to_retake.size
     expect outcome.stderr.ends_with(
-      model.retakes.map(extra => retake_message(extra.label)).join("")
+      model.to_retake.map(extra => retake_message(extra.label)).join("")
     )
     for at, (line, words) in model.strays {
       expect messages[at].starts_with("gatherings: line {line}: ") and messages[at].contains(words)

@@ -1,63 +1,63 @@
 // Adds a single leaf that turned up during scanning to a book's formula.
-import ./book { Book, ImpossibleBook, Place, are_signed, is_possible }
+import ./book { Book, ImpossibleBook, LeafName, are_signed, is_possible }
 import ./formula
 import ./gathering { Description, Insertion, Leaf, added_after, are_singles_apart }
 import ./one_more_leaf {
-  adds_single, amends, book_gains_leaf, has_place, is_full, is_inside_sheet, splits_sheet,
+  adds_single, amends, book_gains_leaf, has_leaf, is_full, is_inside_sheet, splits_sheet,
 }
 import ./tidy
 
 pub type Refusal = not_in_book | inside_sheet | no_room(ImpossibleBook)
 
-pub fn Refusal.message(self, place: Place) -> Text {
+pub fn Refusal.message(self, after: LeafName) -> Text {
   match self {
-    :not_in_book => "{place.name()} isn't in the book"
-    :inside_sheet => "a leaf after {place.name()} would be inside an inserted sheet"
+    :not_in_book => "{after.text()} isn't in the book"
+    :inside_sheet => "a leaf after {after.text()} would be inside an inserted sheet"
     :no_room(reason) => "there's no room for another leaf: {reason.message()}"
   }
 }
 
-// Returns the formula in its standard form, with one more single leaf directly after `place`.
-pub fn write(descriptions: [Description], place: Place) -> Text {
+// Returns the formula in its standard form, with one more single leaf directly after the named one.
+pub fn write(descriptions: [Description], after: LeafName) -> Text {
   proved require are_signed(descriptions), is_possible(descriptions)
 
   // **One more leaf.** This is about the book that the text reads back as.
   claim if succeeds and Book.of(descriptions) returns given {
-    book_gains_leaf(given, Book.of(formula.read(result)), place)
+    book_gains_leaf(given, Book.of(formula.read(result)), after)
   }
 
   // **No other refusals.** Each is given just when it's the first of these that applies.
-  claim (fails Refusal.not_in_book) == not has_place(descriptions, place)
+  claim (fails Refusal.not_in_book) == not has_leaf(descriptions, after)
   claim (fails Refusal.inside_sheet)
-    == (has_place(descriptions, place) and splits_sheet(descriptions, place))
+    == (has_leaf(descriptions, after) and splits_sheet(descriptions, after))
   claim (fails Refusal.no_room(_))
-    == (has_place(descriptions, place)
-      and not splits_sheet(descriptions, place)
-      and is_full(descriptions, place))
+    == (has_leaf(descriptions, after)
+      and not splits_sheet(descriptions, after)
+      and is_full(descriptions, after))
 
-  at = descriptions.find_where(description => description.signature == place.signature)
+  at = descriptions.find_where(description => description.signature == after.signature)
     else fail Refusal.not_in_book
 
   var amended = copy descriptions
-  amended[at] = add_to_gathering(descriptions[at], place.leaf)
-  proof one_more_leaf.in_book(descriptions, amended, at, place)
+  amended[at] = add_to_gathering(descriptions[at], after.leaf)
+  proof one_more_leaf.in_book(descriptions, amended, at, after)
   volume = Book.of(amended) catch reason { fail Refusal.no_room(reason) }
   written = tidy.rewrite(amended, volume)
   prove every given: Book, read_back: Book {
-    if book_gains_leaf(given, volume, place)
+    if book_gains_leaf(given, volume, after)
         and read_back.gatherings.entry_list() == volume.gatherings.entry_list() {
-      book_gains_leaf(given, read_back, place)
+      book_gains_leaf(given, read_back, after)
     }
   } by {
-    one_more_leaf.in_equal_book(given, volume, read_back, place)
+    one_more_leaf.in_equal_book(given, volume, read_back, after)
   }
 
   written
 }
 
 // Says what to label the new leaf's scans with, and whether that name was another leaf's.
-pub fn labeling(volume: Book, place: Place) -> List<Text> {
-  Place { signature, leaf } = place
+pub fn labeling(volume: Book, after: LeafName) -> List<Text> {
+  LeafName { signature, leaf } = after
   added = behind(leaf)
   var messages: List<Text> = ["the new leaf is {added.name(signature)}"]
   if volume.gatherings[signature].leaves.has(added) {
@@ -89,7 +89,7 @@ fn add_to_gathering(description: Description, after: Leaf) -> Description {
     fail Refusal.not_in_book
   }
 
-  // A loss has to follow its leaf to the new number, or another leaf would be lost in its place.
+  // A loss has to follow its leaf to the new number, or another leaf would be lost instead.
   lost = description.lost.map(leaf => {
     if leaf.number == after.number and leaf.suffix > after.suffix { behind(leaf) } else { leaf }
   })

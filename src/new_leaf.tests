@@ -1,7 +1,7 @@
 import ./formula
 
 fn inserted(text: Str, name: Str) -> Text {
-  write(formula.read(text), formula.read_place(name) else panic("not a leaf's name"))
+  write(formula.read(text), formula.read_leaf_name(name) else panic("not a leaf's name"))
 }
 
 test "a leaf with no single leaves beside it gets a note of its own" {

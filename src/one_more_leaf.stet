@@ -1,6 +1,6 @@
 // Says what it means for a book to gain one single leaf, with the lemmas that new_leaf.stet needs
 // to prove it. Nothing here runs.
-import ./book { Book, Place, are_signed, is_as_described }
+import ./book { Book, LeafName, are_signed, is_as_described }
 import ./gathering { Description, Gathering, Insertion, Leaf, added_after, inserted_partner }
 
 // The new leaf pushes back the later leaves in its place, so after A2, A2+1 becomes A2+2.
@@ -47,37 +47,37 @@ spec fn is_unchanged(plain: Gathering, grown: Gathering) -> Bool {
   }
 }
 
-pub spec fn book_gains_leaf(plain: Book, grown: Book, place: Place) -> Bool {
+pub spec fn book_gains_leaf(plain: Book, grown: Book, after: LeafName) -> Bool {
   grown.gatherings.keys() == plain.gatherings.keys()
-    and plain.gatherings.has(place.signature)
+    and plain.gatherings.has(after.signature)
     and every signature, bundle in plain.gatherings {
       grown.gatherings.get(signature) is some(now)
-        and if signature == place.signature {
-          gains_leaf(bundle, now, place.leaf)
+        and if signature == after.signature {
+          gains_leaf(bundle, now, after.leaf)
         } else {
           is_unchanged(bundle, now)
         }
     }
 }
 
-// The place is the front of a gathering, or one of its leaves, which may be lost.
-pub spec fn has_place(descriptions: [Description], place: Place) -> Bool {
+// The name is that of a leaf, which may be lost, or stands for the front of a gathering.
+pub spec fn has_leaf(descriptions: [Description], after: LeafName) -> Bool {
   any description in descriptions {
-    description.signature == place.signature
-      and (description.gives(place.leaf) or (place.leaf.number == 0 and place.leaf.suffix == 0))
+    description.signature == after.signature
+      and (description.gives(after.leaf) or (after.leaf.number == 0 and after.leaf.suffix == 0))
   }
 }
 
-pub spec fn splits_sheet(descriptions: [Description], place: Place) -> Bool {
+pub spec fn splits_sheet(descriptions: [Description], after: LeafName) -> Bool {
   any description in descriptions {
-    description.signature == place.signature and is_inside_sheet(description.insertions, place.leaf)
+    description.signature == after.signature and is_inside_sheet(description.insertions, after.leaf)
   }
 }
 
-pub spec fn is_full(descriptions: [Description], place: Place) -> Bool {
+pub spec fn is_full(descriptions: [Description], after: LeafName) -> Bool {
   descriptions.sum(description => description.leaf_count()) == 20_000
     or any description in descriptions {
-      description.signature == place.signature and description.leaf_count() == 500
+      description.signature == after.signature and description.leaf_count() == 500
     }
 }
 
@@ -123,30 +123,30 @@ pub spec fn amends(plain: Description, amended: Description, after: Leaf) -> Boo
     and every at, leaf in plain.lost { renames(after, leaf, amended.lost[at]) }
 }
 
-pub proof fn in_book(plain: [Description], amended: [Description], at: Size, place: Place) {
-  require at < plain.size, amended.size == plain.size, plain[at].signature == place.signature
-  require amends(plain[at], amended[at], place.leaf)
+pub proof fn in_book(plain: [Description], amended: [Description], at: Size, after: LeafName) {
+  require at < plain.size, amended.size == plain.size, plain[at].signature == after.signature
+  require amends(plain[at], amended[at], after.leaf)
   require every other, description in plain { other == at or amended[other] == description }
   require are_signed(plain), are_signed(amended)
-  claim if Book.of(plain) returns before and Book.of(amended) returns after {
-    book_gains_leaf(before, after, place)
+  claim if Book.of(plain) returns before and Book.of(amended) returns grown {
+    book_gains_leaf(before, grown, after)
   }
 
-  prove every before: Gathering, after: Gathering {
+  prove every before: Gathering, grown: Gathering {
     if is_as_described(before, plain[at])
-        and is_as_described(after, amended[at])
-        and after.leaves.size == before.leaves.size + 1 {
-      gains_leaf(before, after, place.leaf)
+        and is_as_described(grown, amended[at])
+        and grown.leaves.size == before.leaves.size + 1 {
+      gains_leaf(before, grown, after.leaf)
     }
   } by {
-    in_gathering(plain[at], amended[at], before, after, place.leaf)
+    in_gathering(plain[at], amended[at], before, grown, after.leaf)
   }
 }
 
-pub proof fn in_equal_book(plain: Book, grown: Book, read_back: Book, place: Place) {
-  require book_gains_leaf(plain, grown, place)
+pub proof fn in_equal_book(plain: Book, grown: Book, read_back: Book, after: LeafName) {
+  require book_gains_leaf(plain, grown, after)
   require read_back.gatherings.entry_list() == grown.gatherings.entry_list()
-  claim book_gains_leaf(plain, read_back, place)
+  claim book_gains_leaf(plain, read_back, after)
 }
 
 proof fn in_gathering(

@@ -11,12 +11,12 @@ data Row { label: Label, source: Source }
 pub fn write(volume: Book, scanned: Scans) -> Text {
   var list = ""
   for at, row in rows(volume, scanned) {
-    place = match row.label {
+    number_and_label = match row.label {
       :page(page) => "{at + 1}\t{page.label()}"
       :extra(words) => "extra\t{entries.bracketed(words)}"
     }
 
-    list.add("{place}\t{row.source.text()}\n")
+    list.add("{number_and_label}\t{row.source.text()}\n")
   }
 
   list
@@ -48,7 +48,7 @@ fn rows(volume: Book, scanned: Scans) -> List<Row> {
   // **Just what rescan requests** is said to need rescanning.
   claim every row in result {
     (row.source is :needs_rescanning)
-      == (row.label is :page(page) and scanned.rescans(volume).has(page))
+      == (row.label is :page(page) and scanned.pages_to_rescan(volume).has(page))
   }
 
   // Each surviving page has its row, and only extras follow them. So no lost leaf has one.

@@ -211,7 +211,7 @@ fn Scans.describe_rejected(self, page: Page) -> Text? {
 }
 
 // The pages to scan again, in reading order.
-pub fn Scans.rescans(self, volume: Book) -> List<Page> {
+pub fn Scans.pages_to_rescan(self, volume: Book) -> List<Page> {
   claim every page: Page {
     result.has(page) == (volume.has_surviving(page) and @scan_count(page) != 1)
   }
@@ -239,7 +239,7 @@ pub spec fn asks_for(list: [u8], page: Page) -> Bool { first_words(list).has(spe
 
 // A line for each page to scan again, with its label and then its status.
 pub fn Scans.request_list(self, volume: Book) -> Text {
-  claim first_words(result) == @rescans(volume).map(page => spelling(page)) + [[]]
+  claim first_words(result) == @pages_to_rescan(volume).map(page => spelling(page)) + [[]]
 
   // **Never a lost leaf's label,** not even as the label of some other page.
   claim every page: Page {
@@ -254,7 +254,7 @@ pub fn Scans.request_list(self, volume: Book) -> Text {
     }
   }
 
-  pages = @rescans(volume)
+  pages = @pages_to_rescan(volume)
   list = @lines_for(pages)
   prove every page: Page {
     if is_signature(page.signature) { asks_for(list, page) == pages.has(page) }
@@ -301,7 +301,7 @@ proof fn one_more_line(text: [u8], line: [u8]) {
 }
 
 // The extras' labels that need retaking, in the order of their first lines.
-fn Scans.retakes(self) -> List<Text> {
+fn Scans.labels_to_retake(self) -> List<Text> {
   claim every words: Text {
     result.has(words)
       == (not @has_image_of(:extra(words)) and any line in @listed {
@@ -337,7 +337,7 @@ fn Scans.retakes(self) -> List<Text> {
 pub fn Scans.warnings(self, volume: Book) -> List<Text> {
   claim if result.is_empty() { @has_every_extra() }
 
-  @strays(volume) + @retakes().map(words => {
+  @strays(volume) + @labels_to_retake().map(words => {
     "{entries.bracketed(words)} needs retaking, though an unwanted extra's lines can be deleted"
   })
 }
