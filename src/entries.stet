@@ -4,7 +4,8 @@
 import printf
 import unicode
 import ./book { Page }
-import ./formula { byte_order_mark }
+import ./encoding { byte_order_mark }
+import ./formula
 
 // What an image is of. An extra is of no page, and its words are kept without their brackets.
 pub type Label = page(Page) | extra(Text)

@@ -11,8 +11,6 @@ import ./book { ImpossibleBook, LeafName, Page, Side, are_signed, max_book_leave
 import ./gathering { Description, Insertion, Leaf }
 import ./signatures { Run, Signature }
 
-pub const byte_order_mark = "\u{feff}"
-
 const digits = ascii_set("0123456789")
 const marks = ascii_set_where(c => c is 'A'..='Z' | 'a'..='z' | '*')
 const spaces = ascii_set(" \t\r\n")

@@ -5,7 +5,8 @@ import system
 import ./book { Book }
 import ./counts
 import ./drawing
-import ./formula { byte_order_mark }
+import ./encoding { byte_order_mark }
+import ./formula
 import ./gathering { Description }
 import ./new_leaf { Refusal }
 import ./page_list
@@ -106,11 +107,11 @@ fn accept(file: cli.File, text: Str) -> Reading {
 // A line that isn't UTF-8 is just one more stray, and doesn't spoil the rest of the list.
 fn read_scans(file: cli.FileOrDash) -> Scans {
   contents = io.reader_or_stdin(file.path()).read_all() catch e { fail bad_input(e.unquoted()) }
-  if scans.looks_like_utf16(contents) {
+  if encoding.looks_like_utf16(contents) {
     fail bad_input("the list of scans is in UTF-16 or has a zero byte, so save it as UTF-8")
   }
 
-  Scans.read(scans.with_lf_endings(contents))
+  Scans.read(encoding.with_lf_endings(contents))
 }
 
 fn print(text: Str) {

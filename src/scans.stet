@@ -33,13 +33,6 @@ pub type Scans {
     (@by_page.get(page) else []) == @listed.filter(line => line.entry.page() == page)
   }
 
-// In UTF-16, each character of a label has a zero byte beside it.
-pub fn looks_like_utf16(list: [u8]) -> Bool {
-  list.has(0) or list is [0xff, 0xfe, ..] | [0xfe, 0xff, ..]
-}
-
-pub fn with_lf_endings(list: [u8]) -> List<u8> { list.replace("\r\n", "\n").replace("\r", "\n") }
-
 // How many of the lines are read as this entry.
 spec fn times_written(lines: [[u8]], entry: Entry) -> Int {
   lines.count(written => entries.read(written) == entry)

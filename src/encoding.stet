@@ -1,5 +1,14 @@
-// Proves that a list of scans is read alike however its lines end. Nothing here runs.
-import ./scans { looks_like_utf16, with_lf_endings }
+// How a file was saved: its byte-order mark, its encoding and its line endings. The proof shows
+// that a list of scans is read alike however its lines end.
+
+pub const byte_order_mark = "\u{feff}"
+
+// In UTF-16, each character of a label has a zero byte beside it.
+pub fn looks_like_utf16(list: [u8]) -> Bool {
+  list.has(0) or list is [0xff, 0xfe, ..] | [0xfe, 0xff, ..]
+}
+
+pub fn with_lf_endings(list: [u8]) -> List<u8> { list.replace("\r\n", "\n").replace("\r", "\n") }
 
 // A list whose lines end in LF, as it would be saved with another ending.
 spec fn saved_with(list: [u8], ending: [u8]) -> [u8] {
@@ -11,7 +20,7 @@ spec fn saved_with(list: [u8], ending: [u8]) -> [u8] {
   (if first == '\n' { ending } else { [first] }) + saved_with(list[1..], ending)
 }
 
-pub proof fn make_no_difference(list: [u8], saved: [u8]) {
+pub proof fn endings_make_no_difference(list: [u8], saved: [u8]) {
   require not list.has('\r')
   require saved == list or saved == saved_with(list, "\r\n") or saved == saved_with(list, "\r")
 
