@@ -2,6 +2,7 @@
 import unicode
 import ./book { Book, Page, Side }
 import ./gathering { Gathering, Leaf }
+import ./page_status
 import ./scans { Scans }
 
 // If there are scans, each surviving leaf is shown with those of its front and its back.
@@ -19,7 +20,7 @@ fn draw_gathering(signature: Str, bundle: Gathering, scanned: Scans?) -> Text {
     var row: List<Text> = ["{stroke} {leaf.name(signature)}", remark(signature, bundle, leaf)]
     if scanned is some(known) and not bundle.lost.has(leaf) {
       for side in Side.all {
-        row.push("{side.name}: {known.status(Page { signature, leaf, side })}")
+        row.push("{side.name}: {page_status.describe(Page { signature, leaf, side }, known)}")
       }
     }
 

@@ -10,6 +10,7 @@ import ./formula
 import ./gathering { Description }
 import ./new_leaf { Refusal }
 import ./page_list
+import ./rescan_list
 import ./scans { Scans }
 import ./tidy
 
@@ -45,7 +46,7 @@ spec fn is_in_file(text: Str) -> Bool {
 spec fn is_made_from(checked: Book, output: [u8]) -> Bool {
   (any counts.report(rows) returned made { rows == checked.leaf_counts() and output == made })
     or (any drawing.draw(volume, _) returned made { identical(volume, checked) and output == made })
-    or (any Scans.request_list(_, volume) returned made {
+    or (any rescan_list.write(volume, _) returned made {
       identical(volume, checked) and output == made
     })
     or (any page_list.write(volume, _) returned made {
@@ -130,7 +131,7 @@ fn print_drawing(volume: Book, scanned: Scans?) {
 }
 
 fn rescan(volume: Book, scanned: Scans) -> u8 {
-  print(scanned.request_list(volume))
+  print(rescan_list.write(volume, scanned))
   check_scans(volume, scanned)
 }
 

@@ -3,13 +3,13 @@ import printf
 import unicode
 import ./book { Book, Page }
 import ./entries { Entry, Label }
-import ./labels { spelling }
-import ./signatures { is_signature }
 
 pub data Line { number: Int, written: List<u8>, entry: Entry }
 
 // The reason is empty if none was given.
 data Rejection { line_number: Int, reason: Text }
+
+pub data RejectedImage { image: Str, reason: Str }
 
 pub type Scans {
   // The lines that aren't blank, or repeats of a named scan or an extra.
@@ -179,28 +179,13 @@ proof fn count_in_two_steps(scans: Scans, lines: [Line], page: Page) {
   if lines.size > 0 { count_in_two_steps(scans, lines[..lines.size - 1], page) }
 }
 
-// Says how a page was scanned, as in "no scan" or "line 7".
-pub fn Scans.status(self, page: Page) -> Text {
-  claim not result.has('\n')
-
-  match @counted(page) {
-    [] => @describe_rejected(page) else "no scan"
-    [line] => "line {line.number}"
-    several => "{several.size} scans (lines {several.map(line => "{line.number}").join(", ")})"
-  }
-}
-
-// Gives the page's rejected images and their reasons, if it has any.
-fn Scans.describe_rejected(self, page: Page) -> Text? {
-  lines = try @by_page.get(page)
-  rejected = lines.filter_map(line => {
+// The page's rejected images, in the order of their scans.
+pub fn Scans.rejected(self, page: Page) -> List<RejectedImage> {
+  lines = @by_page.get(page) else return []
+  lines.filter_map(line => {
     image = try line.entry.image()
-    reason = try @rejections.get(image)?.reason
-    if reason.is_empty() { "{image}" } else { "{image}: {reason}" }
+    RejectedImage { image, reason: try @rejections.get(image)?.reason }
   })
-
-  if rejected.is_empty() { return none }
-  printf.replace_control_chars("rejected ({rejected.join("; ")})")
 }
 
 // The pages to scan again, in reading order.
@@ -222,75 +207,6 @@ pub fn Scans.pages_to_rescan(self, volume: Book) -> List<Page> {
   }
 
   volume.pages().filter(page => @counted(page).size != 1)
-}
-
-// The first word of each line. The last is empty, if the text ends with a line break.
-spec fn first_words(text: [u8]) -> [[u8]] { text.parts('\n').map(line => line.cut(' ').0) }
-
-// Whether a line of the list begins with the page's label.
-pub spec fn asks_for(list: [u8], page: Page) -> Bool { first_words(list).has(spelling(page)) }
-
-// A line for each page to scan again, with its label and then its status.
-pub fn Scans.request_list(self, volume: Book) -> Text {
-  claim first_words(result) == @pages_to_rescan(volume).map(page => spelling(page)) + [[]]
-
-  // **Never a lost leaf's label,** not even as the label of some other page.
-  claim every page: Page {
-    if volume.gatherings.get(page.signature) is some(bundle) and bundle.lost.has(page.leaf) {
-      not asks_for(result, page)
-    }
-  }
-
-  claim every page: Page {
-    if is_signature(page.signature) {
-      asks_for(result, page) == (volume.has_surviving(page) and @scan_count(page) != 1)
-    }
-  }
-
-  pages = @pages_to_rescan(volume)
-  list = @lines_for(pages)
-  prove every page: Page {
-    if is_signature(page.signature) { asks_for(list, page) == pages.has(page) }
-  } by {
-    prove every other in pages {
-      if spelling(other) == spelling(page) { other == page }
-    } by {
-      labels.names_one_page(page, other)
-    }
-  }
-
-  list
-}
-
-fn Scans.lines_for(self, pages: [Page]) -> Text {
-  proved require every page in pages { is_signature(page.signature) }
-  claim first_words(result) == pages.map(page => spelling(page)) + [[]]
-
-  width = pages.map(page => page.label().size).max() else 0
-  var list = ""
-  for at, page in pages {
-    // Each page so far has one whole line, and the next line is still empty.
-    invariant first_words(list) == pages[..at].map(done => spelling(done)) + [[]]
-
-    label = page.label()
-    line = "{label}{" ".repeat(width - label.size)}  {@status(page)}"
-    prove not label.has(' ') and not label.has('\n')
-    prove line.cut(' ').0 == label
-    proof one_more_line(list, line)
-    list.add("{line}\n")
-  }
-
-  list
-}
-
-proof fn one_more_line(text: [u8], line: [u8]) {
-  require text.is_empty() or text[text.size - 1] == '\n'
-  require not line.has('\n')
-
-  spec words = first_words(text)
-  claim first_words(text + line + ['\n']) == words[..words.size - 1] + [line.cut(' ').0, []]
-
-  if not text.is_empty() { parts_join(text[..text.size - 1], '\n', []) }
 }
 
 // The extras' labels that need retaking, in the order of their first lines.
