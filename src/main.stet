@@ -13,6 +13,7 @@ import ./page_list
 import ./rescan_list
 import ./scans { Scans }
 import ./tidy
+import ./warnings
 
 // **Counts first.** No result is printed until the two readers have agreed.
 claim before io.write_stdout(_) { counts.check returned _ }
@@ -25,7 +26,8 @@ claim before io.write_stdout(output) {
   any counts.check(checked, text) returned _ { is_in_file(text) and is_made_from(checked, output) }
 }
 
-claim before Scans.strays(_, volume) {
+// So were the warnings about a list of scans.
+claim before warnings.list(volume, _) {
   any counts.check(checked, text) returned _ { is_in_file(text) and identical(checked, volume) }
 }
 
@@ -127,15 +129,19 @@ fn warn(messages: [Text]) {
 
 fn print_drawing(volume: Book, scanned: Scans?) {
   print(drawing.draw(volume, scanned))
-  if scanned is some(known) { warn(known.warnings(volume)) }
+  if scanned is some(known) { warn(warnings.list(volume, known)) }
 }
 
 fn rescan(volume: Book, scanned: Scans) -> u8 {
+  claim if succeeds and result == 0 { scanned.has_every_extra() }
+
   print(rescan_list.write(volume, scanned))
   check_scans(volume, scanned)
 }
 
 fn list_pages(volume: Book, scanned: Scans) -> u8 {
+  claim if succeeds and result == 0 { scanned.has_every_extra() }
+
   print(page_list.write(volume, scanned))
   check_scans(volume, scanned)
 }
@@ -144,9 +150,9 @@ fn list_pages(volume: Book, scanned: Scans) -> u8 {
 fn check_scans(volume: Book, scanned: Scans) -> u8 {
   claim if result == 0 { scanned.has_every_extra() }
 
-  warnings = scanned.warnings(volume)
-  warn(warnings)
-  if warnings.is_empty() and scanned.pages_to_rescan(volume).is_empty() { 0 } else { 1 }
+  messages = warnings.list(volume, scanned)
+  warn(messages)
+  if messages.is_empty() and scanned.pages_to_rescan(volume).is_empty() { 0 } else { 1 }
 }
 
 fn print_tidied(file: cli.File) {

@@ -1,13 +1,11 @@
-// Matches a list of scan labels to a book's pages.
-import printf
-import unicode
+// Decides which scans in a list count, and so what has to be scanned again. It words nothing.
 import ./book { Book, Page }
 import ./entries { Entry, Label }
 
 pub data Line { number: Int, written: List<u8>, entry: Entry }
 
 // The reason is empty if none was given.
-data Rejection { line_number: Int, reason: Text }
+pub data Rejection { line_number: Int, reason: Text }
 
 pub data RejectedImage { image: Str, reason: Str }
 
@@ -18,8 +16,8 @@ pub type Scans {
   // With the repeats left out, an image has one line for each of its labels.
   label_counts: Map<Text, Int> = Map(),
   // Each rejected image's first rejection.
-  rejections: Map<Text, Rejection> = Map(),
-  has_bare_label: Bool = false,
+  pub readonly rejections: Map<Text, Rejection> = Map(),
+  pub readonly has_bare_label: Bool = false,
 }
   claim every entry: Entry {
     if entry is :named(_, _) { @listed.count(line => line.entry == entry) <= 1 }
@@ -115,12 +113,21 @@ pub fn Scans.counts(self, entry: Entry) -> Bool {
 
   match entry {
     :bare(_) => true
-    :named(_, image) => not @rejections.has(image) and @label_count(image) <= 1
+    :named(_, image) => not @rejections.has(image) and not @has_several_labels(image)
     :blank | :rejection(_, _) | :unreadable => false
   }
 }
 
+// Whether some scan or extra has this name.
+pub fn Scans.has_image(self, image: Str) -> Bool { @label_count(image) > 0 }
+
+pub fn Scans.has_several_labels(self, image: Str) -> Bool { @label_count(image) > 1 }
+
 fn Scans.label_count(self, image: Str) -> Int { @label_counts.get(image) else 0 }
+
+pub fn Scans.is_in_use(self, image: Str) -> Bool {
+  @has_image(image) and not @rejections.has(image)
+}
 
 // How many of the page's scans count.
 pub spec fn Scans.scan_count(self, page: Page) -> Int {
@@ -154,7 +161,7 @@ pub proof fn counts_by_the_rules(scans: Scans, label: Label, image: Text) {
 pub proof fn bare_labels_all_count(scans: Scans, page: Page) {
   require every line in scans.listed { line.entry is not :named(_, _) }
 
-  // **As before.** In a list with no names, each line with a page's label counts for that page.
+  // **Every bare label counts.** In a list with no names, a page has a scan for each of its lines.
   claim scans.scan_count(page) == scans.listed.count(line => line.entry == :bare(page))
 }
 
@@ -210,7 +217,7 @@ pub fn Scans.pages_to_rescan(self, volume: Book) -> List<Page> {
 }
 
 // The extras' labels that need retaking, in the order of their first lines.
-fn Scans.labels_to_retake(self) -> List<Text> {
+pub fn Scans.labels_to_retake(self) -> List<Text> {
   claim every words: Text {
     result.has(words)
       == (not @has_image_of(:extra(words)) and any line in @listed {
@@ -240,76 +247,4 @@ fn Scans.labels_to_retake(self) -> List<Text> {
   }
 
   labeled.keys().filter(words => rejected.has(words) and not counting.has(words))
-}
-
-// What's wrong with the list, apart from the pages to scan again.
-pub fn Scans.warnings(self, volume: Book) -> List<Text> {
-  claim if result.is_empty() { @has_every_extra() }
-
-  @strays(volume) + @labels_to_retake().map(words => {
-    "{entries.bracketed(words)} needs retaking, though an unwanted extra's lines can be deleted"
-  })
-}
-
-// Describes each stray, in the order of the lines.
-fn Scans.strays(self, volume: Book) -> List<Text> {
-  @listed.filter_map(line => {
-    reason = try @why_stray(line, volume)
-    printf.replace_control_chars("line {line.number}: {entries.plain_text(line.written)} {reason}")
-  })
-}
-
-fn Scans.why_stray(self, line: Line, volume: Book) -> Text? {
-  claim (result is none) == match line.entry {
-    :rejection(image, reason) => (@is_second_rejection(line)
-        or @listed.any(other => other.entry.image() == image))
-      and @missed_image(reason) is none
-    :named(_, image) if @rejections.has(image) => true
-    :named(:extra(_), _) => @counts(line.entry)
-    else => @counts(line.entry) and line.entry.page() is some(named) and volume.has_surviving(named)
-  }
-
-  entry = line.entry
-  if entry is :rejection(image, reason) {
-    if @label_count(image) == 0 and not @is_second_rejection(line) {
-      unknown = "rejects nothing, since no scan has {image} as its name"
-      if not @has_bare_label { return unknown }
-      return "{unknown}; a scan with no name can't be rejected, so delete its line"
-    }
-
-    return "doesn't reject {try @missed_image(reason)}, so write one rejection to a line"
-  }
-
-  if entry is :unreadable and entries.begins_with_reject(line.written) {
-    form = "a rejection is \"reject\" in lower case and then a name, in UTF-8"
-    return "rejects nothing, since {form}"
-  }
-
-  if entry.image() is some(image) {
-    if @rejections.has(image) { return none }
-    if @label_count(image) >= 2 { return "doesn't count, since {image} has two labels or more" }
-  }
-
-  if entry is :named(:extra(_), _) { return none }
-  page = entry.page() else return "isn't a label, such as A1r or A1+1v"
-  bundle = volume.gatherings.get(page.signature) else return "isn't in the book"
-  if not bundle.leaves.has(page.leaf) { return "isn't in the book" }
-  if bundle.lost.has(page.leaf) { return "is on a leaf recorded as lost" }
-  none
-}
-
-fn Scans.is_second_rejection(self, line: Line) -> Bool {
-  line.entry is :rejection(image, _) and @rejections.get(image)?.line_number != line.number
-}
-
-// The first image that's still in use, and that the reason was probably meant to reject too. Its
-// name begins the reason, or follows the "reject" of a line that ran into this one.
-fn Scans.missed_image(self, reason: Str) -> Text? {
-  words = unicode.words(reason)
-  for at, word in words {
-    is_in_use = @label_count(word) > 0 and not @rejections.has(word)
-    if is_in_use and (at == 0 or words[at - 1].ends_with("reject")) { return word }
-  }
-
-  none
 }
