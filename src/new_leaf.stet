@@ -123,14 +123,14 @@ fn add_to_notes(notes: [Insertion], after: Leaf) -> List<Insertion> {
     if not note.is_folded and after.suffix <= passed + note.leaves {
       amended[at].leaves += 1
       proof one_more_leaf.sheets_stay(notes[..=at], notes[at + 1..], after.number)
-      proof one_more_leaf.later_notes_move(notes[..=at], amended[..=at], notes[at + 1..], after)
+      proof one_more_leaf.with_later_notes(notes[..=at], amended[..=at], notes[at + 1..], after)
       return amended
     }
 
     if after.suffix == passed {
       amended.insert(at, single)
       proof one_more_leaf.sheets_stay(notes[..at], notes[at..], after.number)
-      proof one_more_leaf.later_notes_move(notes[..at], notes[..at] + [single], notes[at..], after)
+      proof one_more_leaf.with_later_notes(notes[..at], notes[..at] + [single], notes[at..], after)
       return amended
     }
 

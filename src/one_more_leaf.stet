@@ -1,15 +1,11 @@
-// Says what it means for a book to gain one single leaf, with the lemmas that new_leaf.stet needs
-// to prove it. Nothing here runs.
+// Says what it means for a book to gain one single leaf by `insert`, losses and all, with the
+// lemmas that new_leaf.stet needs to prove it. Nothing here runs.
 import ./book { Book, LeafName, are_signed, is_as_described }
 import ./gathering { Description, Gathering, Insertion, Leaf, added_after, inserted_partner }
+import ./renumbering { Renumbering }
 
-// The new leaf pushes back the later leaves in its place, so after A2, A2+1 becomes A2+2.
-spec fn new_suffix(after: Leaf, number: Int, suffix: Int) -> Int {
-  if number == after.number and suffix > after.suffix { suffix + 1 } else { suffix }
-}
-
-spec fn renames(after: Leaf, leaf: Leaf, renamed: Leaf) -> Bool {
-  renamed.number == leaf.number and renamed.suffix == new_suffix(after, leaf.number, leaf.suffix)
+spec fn one_leaf(after: Leaf) -> Renumbering {
+  Renumbering { after: after.number, ahead: after.suffix, added: 1 }
 }
 
 // Names sort in the order of the book, so no leaf can lie between these two.
@@ -26,16 +22,9 @@ spec fn gains_leaf(plain: Gathering, grown: Gathering, after: Leaf) -> Bool {
         grown.survives(added) and grown.partners.get(added) is none
       }
     })
+    and one_leaf(after).keeps_partners(plain, grown)
     and every leaf: Leaf, renamed: Leaf {
-      if renames(after, leaf, renamed) {
-        grown.leaves.has(renamed) == plain.leaves.has(leaf)
-          and grown.lost.has(renamed) == plain.lost.has(leaf)
-          and match plain.partners.get(leaf) {
-            none => grown.partners.get(renamed) is none
-            some(partner) =>
-              grown.partners.get(renamed) is some(now) and renames(after, partner, now)
-          }
-      }
+      if one_leaf(after).renames(leaf, renamed) { grown.lost.has(renamed) == plain.lost.has(leaf) }
     }
 }
 
@@ -91,36 +80,17 @@ pub spec fn is_inside_sheet(notes: [Insertion], after: Leaf) -> Bool {
 // `amended` gives the leaves and the sheets that `notes` gives, and a single leaf after `after`.
 pub spec fn adds_single(notes: [Insertion], amended: [Insertion], after: Leaf) -> Bool {
   amended.sum(note => note.leaves) == notes.sum(note => note.leaves) + 1
-    and (every number: Int {
-      added_after(amended, number)
-        == added_after(notes, number) + if number == after.number { 1 } else { 0 }
-    })
+    and one_leaf(after).extends(notes, amended)
     and inserted_partner(amended, after.number, after.suffix + 1) is none
-    and every number: Int, suffix: Int { keeps_partner(notes, amended, after, number, suffix) }
-}
-
-spec fn keeps_partner(
-  notes: [Insertion],
-  amended: [Insertion],
-  after: Leaf,
-  number: Int,
-  suffix: Int,
-) -> Bool {
-  now = inserted_partner(amended, number, new_suffix(after, number, suffix))
-  match inserted_partner(notes, number, suffix) {
-    none => now is none
-    some(partner) => now == new_suffix(after, number, partner)
-  }
 }
 
 // `amended` describes the same gathering, with a single leaf after `after` and its losses renamed.
 pub spec fn amends(plain: Description, amended: Description, after: Leaf) -> Bool {
   amended.signature == plain.signature
     and amended.size == plain.size
-    and 0 <= after.suffix <= added_after(plain.insertions, after.number)
     and adds_single(plain.insertions, amended.insertions, after)
     and amended.lost.size == plain.lost.size
-    and every at, leaf in plain.lost { renames(after, leaf, amended.lost[at]) }
+    and every at, leaf in plain.lost { one_leaf(after).renames(leaf, amended.lost[at]) }
 }
 
 pub proof fn in_book(plain: [Description], amended: [Description], at: Size, after: LeafName) {
@@ -160,6 +130,8 @@ proof fn in_gathering(
   require is_as_described(before, plain), is_as_described(grown, amended)
   require grown.leaves.size == before.leaves.size + 1
   claim gains_leaf(before, grown, after)
+
+  renumbering.from_notes(one_leaf(after), plain, amended, before, grown)
 }
 
 // Later notes don't change the sheets that earlier ones give. This is by induction on them.
@@ -173,17 +145,18 @@ pub proof fn sheets_stay(ahead: [Insertion], behind: [Insertion], number: Int) {
   if behind.size > 0 { sheets_stay(ahead, behind[..behind.size - 1], number) }
 }
 
-// The notes that are behind the new leaf just move back. This is by induction too.
-pub proof fn later_notes_move(
+// The new leaf stays single, whatever notes are behind it. This is by induction too.
+pub proof fn with_later_notes(
   ahead: [Insertion],
   amended: [Insertion],
   behind: [Insertion],
   after: Leaf,
 ) {
-  require adds_single(ahead, amended, after), after.suffix <= added_after(ahead, after.number)
+  require adds_single(ahead, amended, after)
   claim adds_single(ahead + behind, amended + behind, after)
 
+  renumbering.later_notes_move(one_leaf(after), ahead, amended, behind)
   if behind.size > 0 {
-    later_notes_move(ahead, amended, behind[..behind.size - 1], after)
+    with_later_notes(ahead, amended, behind[..behind.size - 1], after)
   }
 }

@@ -1,7 +1,8 @@
-// Proves that inserting leaves changes no other leaf's partner, by comparing the books that a
-// formula gives with and without them. Nothing here runs.
+// Proves that a note that's added by hand, single or folded, changes no other leaf's partner. It
+// says nothing of losses, which such an edit doesn't renumber. Nothing here runs.
 import ./book { Book, are_signed, is_as_described }
-import ./gathering { Description, Gathering, Insertion, Leaf, added_after, inserted_partner }
+import ./gathering { Description, Gathering, Insertion, added_after }
+import ./renumbering { Renumbering }
 
 // A note that's added to a gathering, with the notes that are ahead of it and behind it.
 pub data Amendment { ahead: List<Insertion>, note: Insertion, behind: List<Insertion> }
@@ -29,27 +30,8 @@ spec fn merges(first: Insertion, second: Insertion, both: Insertion) -> Bool {
     and first.leaves + second.leaves == both.leaves
 }
 
-// The note pushes back the leaves that later notes insert in the same place, so A2+1 may become
-// A2+2.
-spec fn Amendment.new_suffix(self, number: Int, suffix: Int) -> Int {
-  is_behind = number == @note.after and suffix > added_after(@ahead, number)
-  if is_behind { suffix + @note.leaves } else { suffix }
-}
-
-spec fn Amendment.renames(self, leaf: Leaf, renamed: Leaf) -> Bool {
-  renamed.number == leaf.number and renamed.suffix == @new_suffix(leaf.number, leaf.suffix)
-}
-
-// Each leaf is still there, with the same partner, or still with none.
-spec fn Amendment.keeps_partners(self, plain: Gathering, amended: Gathering) -> Bool {
-  every leaf: Leaf, renamed: Leaf {
-    if @renames(leaf, renamed) {
-      amended.leaves.has(renamed) == plain.leaves.has(leaf) and match plain.partners.get(leaf) {
-        none => amended.partners.get(renamed) is none
-        some(partner) => amended.partners.get(renamed) is some(now) and @renames(partner, now)
-      }
-    }
-  }
+spec fn Amendment.renumbering(self) -> Renumbering {
+  Renumbering { after: @note.after, ahead: added_after(@ahead, @note.after), added: @note.leaves }
 }
 
 pub proof fn inserting_keeps_partners(
@@ -61,85 +43,35 @@ pub proof fn inserting_keeps_partners(
   require at < plain.size, at < amended.size, amendment.turns(plain[at], amended[at])
   require are_signed(plain), are_signed(amended)
 
+  spec change = amendment.renumbering()
+
   // **Partners stay,** wherever the note is put, and whether its leaves are single or folded.
-  claim if Book.of(plain) returns before and Book.of(amended) returns after {
+  claim if Book.of(plain) returns before and Book.of(amended) returns grown {
     signature = plain[at].signature
-    amendment.keeps_partners(before.gatherings[signature], after.gatherings[signature])
+    change.keeps_partners(before.gatherings[signature], grown.gatherings[signature])
   }
 
-  prove every before: Gathering, after: Gathering {
-    if is_as_described(before, plain[at]) and is_as_described(after, amended[at]) {
-      amendment.keeps_partners(before, after)
+  in_notes(amendment, plain[at], amended[at])
+  prove every before: Gathering, grown: Gathering {
+    if is_as_described(before, plain[at]) and is_as_described(grown, amended[at]) {
+      change.keeps_partners(before, grown)
     }
   } by {
-    in_one_gathering(amendment, plain[at], amended[at], before, after)
+    renumbering.from_notes(change, plain[at], amended[at], before, grown)
   }
 }
 
-proof fn in_one_gathering(
-  amendment: Amendment,
-  plain: Description,
-  amended: Description,
-  before: Gathering,
-  after: Gathering,
-) {
+proof fn in_notes(amendment: Amendment, plain: Description, amended: Description) {
   require amendment.turns(plain, amended)
-  require is_as_described(before, plain), is_as_described(after, amended)
-  claim amendment.keeps_partners(before, after)
 
-  prove every leaf: Leaf, renamed: Leaf {
-    if amendment.renames(leaf, renamed) {
-      after.leaves.has(renamed) == before.leaves.has(leaf) and match before.partners.get(leaf) {
-        none => after.partners.get(renamed) is none
-        some(partner) =>
-          after.partners.get(renamed) is some(now) and amendment.renames(partner, now)
-      }
-    }
-  } by {
-    in_one_place(amendment, amendment.behind, leaf.number, leaf.suffix)
-    if amendment.is_merged_in(amended.insertions) {
-      both = amended.insertions[amendment.ahead.size - 1]
-      in_one_note(amendment, both, amendment.behind, renamed.number, renamed.suffix)
-    }
+  spec change = amendment.renumbering()
+  claim change.extends(plain.insertions, amended.insertions)
 
-    prove 0
-      <= added_after(amendment.ahead, leaf.number)
-      <= added_after(plain.insertions, leaf.number)
-  }
-}
-
-// This is by induction on the notes that are behind the new one.
-proof fn in_one_place(amendment: Amendment, behind: [Insertion], number: Int, suffix: Int) {
-  spec now = inserted_partner(
-    amendment.ahead + [amendment.note] + behind,
-    number,
-    amendment.new_suffix(number, suffix),
-  )
-  claim match inserted_partner(amendment.ahead + behind, number, suffix) {
-    none => now is none
-    some(partner) => now == amendment.new_suffix(number, partner)
-  }
-
-  if behind.size > 0 {
-    in_one_place(amendment, behind[..behind.size - 1], number, suffix)
-  }
-}
-
-// One note of single leaves gives the same sheets as two would. This is by induction too.
-proof fn in_one_note(
-  amendment: Amendment,
-  both: Insertion,
-  behind: [Insertion],
-  number: Int,
-  suffix: Int,
-) {
-  require amendment.ahead.last() is some(first) and merges(first, amendment.note, both)
-
-  spec earlier = amendment.ahead[..amendment.ahead.size - 1]
-  claim inserted_partner(earlier + [both] + behind, number, suffix)
-    == inserted_partner(amendment.ahead + [amendment.note] + behind, number, suffix)
-
-  if behind.size > 0 {
-    in_one_note(amendment, both, behind[..behind.size - 1], number, suffix)
+  spec ahead = amendment.ahead
+  if amendment.is_merged_in(amended.insertions) {
+    spec merged = ahead[..ahead.size - 1] + [amended.insertions[ahead.size - 1]]
+    renumbering.later_notes_move(change, ahead, merged, amendment.behind)
+  } else {
+    renumbering.later_notes_move(change, ahead, ahead + [amendment.note], amendment.behind)
   }
 }
