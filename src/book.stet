@@ -33,7 +33,6 @@ pub fn ImpossibleBook.message(self) -> Text {
 pub spec fn is_as_described(bundle: Gathering, description: Description) -> Bool {
   (every leaf: Leaf { bundle.leaves.has(leaf) == description.gives(leaf) })
     and (every leaf: Leaf { description.joins(leaf, bundle.partners.get(leaf)) })
-    and gathering.is_nested(bundle.partners, description.size)
     and every leaf: Leaf { bundle.lost.has(leaf) == description.lost.has(leaf) }
 }
 

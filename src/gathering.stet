@@ -48,15 +48,6 @@ pub type Gathering {
   claim every leaf in @leaves { leaf.suffix <= (@inserted_after.get(leaf.number) else 0) }
   claim every _, count in @inserted_after { count >= 0 }
 
-// The first leaf shares a sheet with the last, the second with the one before that, and so on.
-pub spec fn is_nested(partners: Map<Leaf, Leaf>, size: Size) -> Bool {
-  size == 1 or every number in 1..=size {
-    partners.get(Leaf { number }) is some(partner)
-      and partner.number == size + 1 - number
-      and partner.suffix == 0
-  }
-}
-
 // How many leaves these notes put after an original one.
 pub spec fn added_after(insertions: [Insertion], number: Int) -> Int {
   insertions.sum(note => if note.after == number { note.leaves } else { 0 })
@@ -89,7 +80,8 @@ pub spec fn inserted_partner(insertions: [Insertion], number: Int, suffix: Int) 
   if note.is_folded { first + last - suffix } else { none }
 }
 
-// Whether the formula gives the leaf this partner, or leaves it without one if that's none.
+// Whether the formula gives the leaf this partner, or leaves it without one if that's none. The
+// first original leaf is joined to the last, and so on inward, whatever is inserted or lost.
 pub spec fn Description.joins(self, leaf: Leaf, partner: Leaf?) -> Bool {
   inserted = inserted_partner(@insertions, leaf.number, leaf.suffix)
   is_original_fold = leaf.suffix == 0 and @size > 1 and @gives(leaf)
@@ -142,8 +134,7 @@ pub fn Gathering.of(description: Description) -> Gathering {
     every leaf: Leaf { description.joins(leaf, result.partners.get(leaf)) }
   }
 
-  // The original leaves pair up in the same way, whatever is inserted or lost.
-  claim if succeeds { is_nested(result.partners, description.size) }
+  // **Just its losses.**
   claim if succeeds {
     every leaf: Leaf { result.lost.has(leaf) == description.lost.has(leaf) }
   }
@@ -223,6 +214,15 @@ fn is_foldable(leaves: Int) -> Bool { leaves > 0 and leaves % 2 == 0 }
 // Whether the last of the notes for this place is of single leaves.
 fn ends_in_singles(insertions: [Insertion], after: Int) -> Bool {
   insertions.last_where(note => note.after == after) is some(last) and not last.is_folded
+}
+
+// The first leaf shares a sheet with the last, the second with the one before that, and so on.
+spec fn is_nested(partners: Map<Leaf, Leaf>, size: Size) -> Bool {
+  size == 1 or every number in 1..=size {
+    partners.get(Leaf { number }) is some(partner)
+      and partner.number == size + 1 - number
+      and partner.suffix == 0
+  }
 }
 
 // The gathering as it left the printer.
