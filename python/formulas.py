@@ -81,11 +81,14 @@ def _check_book_size(leaves):
         raise FormulaError(f"a book may have at most {MAX_BOOK_LEAVES} leaves")
 
 
-def _check_gathering_size(name, size, added=0):
-    if size + added > MAX_GATHERING_LEAVES:
+def _check_gathering_size(name, leaves):
+    if leaves > MAX_GATHERING_LEAVES:
         raise FormulaError(
             f"{name} is too large, since a gathering may have at most {MAX_GATHERING_LEAVES} leaves"
         )
+
+
+def _check_folding(name, size):
     if size == 0 or (size > 1 and size % 2):
         raise FormulaError(f"{name} can't be folded from {size} leaves")
 
@@ -138,6 +141,7 @@ def _signatures(first, last, size):
     # A run may be far too long to write out, so its sizes are checked first.
     _check_book_size((end[1] - start[1] + 1) * size)
     _check_gathering_size(first, size)
+    _check_folding(first, size)
     return [_signature(start[0], position) for position in range(start[1], end[1] + 1)]
 
 
@@ -159,7 +163,8 @@ def _read_run(first, last, digits, notes):
 def _count(gathering):
     name, size = gathering.signature, gathering.size
     added = sum(leaves for _, leaves, _ in gathering.insertions)
-    _check_gathering_size(name, size, added)
+    _check_gathering_size(name, size + added)
+    _check_folding(name, size)
 
     inserted, ends_in_singles = {}, {}
     for after, leaves, is_folded in gathering.insertions:

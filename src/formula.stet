@@ -34,11 +34,9 @@ pub fn read(text: Str) -> List<Description> {
 pub fn read_page(label: Str) -> Page? {
   claim if label.is_empty() { result is none }
 
-  var scanner = scan.new(label)
-  signature = read_signature(edit scanner) catch _ { return none }
-  leaf = read_leaf(edit scanner) catch _ { return none }
-  side = try Side.all.first_where(choice => choice.letter == scanner.rest)
-  Page { signature: signature.text(), leaf, side }
+  side = try Side.all.first_where(choice => label.ends_with(choice.letter))
+  LeafName { signature, leaf } = try read_leaf_name(try label.strip_suffix(side.letter))
+  Page { signature, leaf, side }
 }
 
 // Returns none if the text isn't written as a leaf's name.

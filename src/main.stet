@@ -172,6 +172,7 @@ fn insert_leaf(file: cli.File, leaf: Str) {
     }
   }
 
+  // The next command has to accept the new formula, so both readers check it as they would a file.
   output = "{written}\n"
   _ = accept(file, output)
   print(output)
