@@ -1,4 +1,5 @@
 import ./formula
+import ./helpers { one_edit_away }
 
 fn complaint(ours: Str, theirs: Str) -> Text {
   volume = Book.of(formula.read(ours))
@@ -19,35 +20,30 @@ test "the first difference is named" {
 // Every text that's one edit away from a formula with each part of the shorthand.
 test "the two readers accept the same formulas, and count them alike" {
   sample = "*^1 Z-2B^4 (-Z1,Z4+2, 2A0+^2, -2A0+2 )\nb^2"
-  for at in 0..=sample.size {
-    for replaced in 0..=min(1, sample.size - at) {
-      for added in "0123459AJZb*-+^(), \n\u{c}\u{663}".char_list().map(c => "{c}") + [""] {
-        text = sample[..at] + added + sample[at + replaced..]
-        ours: List<LeafCount> = Book.of(formula.read(text)).leaf_counts() catch _ { [] }
-        theirs: List<LeafCount> = OldReader.leaf_counts(text) catch _ { [] }
-        expect (text, ours) == (text, theirs)
-      }
-    }
+  for text in one_edit_away(sample, "0123459AJZb*-+^(), \n\u{c}\u{663}") {
+    ours: List<LeafCount> = Book.of(formula.read(text)).leaf_counts() catch _ { [] }
+    theirs: List<LeafCount> = OldReader.leaf_counts(text) catch _ { [] }
+    expect (text, ours) == (text, theirs)
   }
 }
 
 // In a stack of paper, s stands for a note of single leaves, and f for a folded one.
-table Addition | written: Str | paper: Str {
-  one          | "+1"         | "s"
-  two          | "+2"         | "s"
-  sheet        | "+^2"        | "f"
+table Note | written: Str | paper: Str {
+  one      | "+1"         | "s"
+  two      | "+2"         | "s"
+  sheet    | "+^2"        | "f"
 }
 
 type Place = Int where 0 <= it <= 2
-type Notes = List<(Place, Addition, Bool)> where it.size <= 8
+type Notes = List<(Place, Note, Bool)> where it.size <= 8
 
 test "each reader accepts a stack of single leaves just when it has one note" (notes: Notes) {
   places = ["A0", "A1", "B1"]
   var written = "-B8", stacks: List<Text> = ["", "", ""]
-  for at, (place, addition, has_loss) in notes {
-    written.add(", {places[place]}{addition.written}")
+  for at, (place, note, has_loss) in notes {
+    written.add(", {places[place]}{note.written}")
     if has_loss { written.add(", -A{at + 1}") }
-    stacks[place].add(addition.paper)
+    stacks[place].add(note.paper)
   }
 
   text = "A-B^8({written})"

@@ -1,8 +1,4 @@
-import ./gathering { Description, Insertion }
-import ./helpers { add_leaves }
-
-type Few = Int where 0 <= it <= 3
-type Additions = List<(Few, Few)> where it.size <= 82  // More could pass 500 leaves.
+import ./helpers { Plan }
 
 // Reads the folds off the drawing as if they were brackets, and returns each leaf's partner by
 // name.
@@ -26,28 +22,11 @@ fn drawn_partners(rows: [Str]) -> Map<Text, Text> {
 
 fn name_in(row: Str) -> Text { "A" + (row.cut('A').1 else "").cut(' ').0 }
 
-test "the drawing shows each leaf once, on its own sheet" (
-  sheets: Few,
-  additions: Additions,
-  losses: List<Bool>,
-) {
-  size = max(2 * sheets, 1)
-  var description = Description { signature: "A", size }
-  for (place, folds) in additions {
-    add_leaves(edit description.insertions, Insertion {
-      after: 2 * place % (size + 1),
-      leaves: max(2 * folds, 1),
-      is_folded: folds > 0,
-    })
-  }
-
-  leaves = Gathering.of(description).in_order()
-  for at, leaf in leaves {
-    if losses.get(at) == true { description.lost.push(leaf) }
-  }
-
+test "the drawing shows each leaf once, on its own sheet" (plan: Plan) {
+  description = plan.description("A")
   volume = Book.of([description])
   bundle = volume.gatherings["A"]
+  leaves = bundle.in_order()
   drawn = draw(volume, none)
   rows = drawn.lines()[1..]
   expect rows.map(name_in) == leaves.map(leaf => leaf.name("A"))

@@ -1,3 +1,5 @@
+import ./helpers { one_edit_away }
+
 fn signatures_of(text: Str) -> Text { read(text).map(each => each.signature).join(" ") }
 
 fn refusal(text: Str) -> Text {
@@ -80,13 +82,8 @@ fn without_padding(label: Str) -> Text {
 // A misread label would stand in for a page that has no scan, which then wouldn't be requested.
 test "a label that's one edit away is never taken for another page" {
   sample = each("A1r", "2B10+2v", "12rv01+010r", "*0+1v")
-  for at in 0..=sample.size {
-    for replaced in 0..=min(1, sample.size - at) {
-      for added in "0129AaRrv*-+^._ \u{663}".char_list().map(c => "{c}") + [""] {
-        label = sample[..at] + added + sample[at + replaced..]
-        if read_page(label) is some(page) { expect page.label() == without_padding(label) }
-      }
-    }
+  for label in one_edit_away(sample, "0129AaRrv*-+^._ \u{663}") {
+    if read_page(label) is some(page) { expect page.label() == without_padding(label) }
   }
 }
 

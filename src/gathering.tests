@@ -1,4 +1,4 @@
-import ./helpers { add_leaves }
+import ./helpers { Plan, fitted }
 
 fn described(
   size: Size,
@@ -56,41 +56,35 @@ test "notes that add up to more than an Int holds are just too large" {
   expect described(2, List.filled(512, huge)) fails :too_large
 }
 
-type Few = Int where 0 <= it <= 4
-type Additions = List<(Few, Few)> where it.size <= 61  // More could pass 500 leaves.
 type Paper = single | fold(Int)
 
 // Stacks paper as a binder would, where two leaves are partners if they're halves of one fold.
-test "partners match a stack of real paper" (more_sheets: Few, additions: Additions) {
-  size = 2 * (more_sheets + 1)
-  var slots = List<List<Paper>>()
-  slots.push([])
-  for sheet in 0..size / 2 {
+test "partners match a stack of real paper" (plan: Plan) {
+  // There's a slot for the front, and then one for each original leaf and what follows it.
+  var slots: List<List<Paper>> = if plan.sheets == 0 { [[], [:single]] } else { [[]] }
+  for sheet in 0..plan.sheets {
     slots.insert(1, [:fold(sheet)])
     slots.push([:fold(sheet)])
   }
 
-  var insertions = List<Insertion>(), folds = size
-  for (place, sheets) in additions {
-    after = place % (size + 1)
-    add_leaves(edit insertions, Insertion {
-      after,
-      leaves: max(2 * sheets, 1),
-      is_folded: sheets > 0,
-    })
-
-    var bundle: List<Paper> = if sheets == 0 { [:single] } else { [] }
-    for _ in 0..sheets {
-      folds += 1
-      bundle.insert(0, :fold(folds))
-      bundle.push(:fold(folds))
+  var folds: Int = plan.sheets
+  for added in fitted(plan.additions, plan.size()) {
+    var bundle = List<Paper>()
+    while bundle.size < added.leaves {
+      if added.is_folded {
+        folds += 1
+        bundle.insert(0, :fold(folds))
+        bundle.push(:fold(folds))
+      } else {
+        bundle.push(:single)
+      }
     }
 
-    slots[after].append(bundle)
+    slots[added.after].append(bundle)
   }
 
   stack = slots.flat_map(slot => slot)
-  gathering = described(size, insertions)
+  gathering = Gathering.of(plan.description("A"))
   leaves = gathering.in_order()
   expect leaves.size == stack.size
   for i, paper in stack {

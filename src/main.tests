@@ -3,8 +3,7 @@ import sim
 import server/scenarios { CommandResult, read_file, run_command, start_command, write_file }
 import ./book { LeafCount }
 import ./entries
-import ./gathering { Insertion }
-import ./helpers { add_leaves }
+import ./helpers { Addition, as_noted, fitted }
 import ./old_reader { OldReader }
 
 // Runs a test's commands with this formula in the file "book".
@@ -1008,25 +1007,24 @@ fn standard_formula(stack: [StackedLeaf]) -> Text {
   "A^{number}({(notes + losses_in(stack)).join(", ")}) B^4(B1+1, -B1+1)\n"
 }
 
-type Additions = List<(Copies, Copies)> where it.size <= 8
-type Gap = Int where 0 <= it <= 34
+type Additions = List<Addition> where it.size <= 8
+type Gap = Int where 0 <= it <= 66  // The stack has at most that many leaves.
 
 test "insert matches a stack of paper" (additions: Additions, lost: List<Bool>, gap: Gap)
     with scenarios {
   original = StackedLeaf { paper: :original }
-  var slots: List<List<StackedLeaf>> = [[], [original], [original]], notes = List<Insertion>()
-  for id, (after, sheets) in additions {
-    leaves = max(2 * sheets, 1)
-    add_leaves(edit notes, Insertion { after, leaves, is_folded: sheets > 0 })
-    slots[after].grow_by(leaves, StackedLeaf {
-      paper: if sheets > 0 { :folded(id) } else { :single },
-    })
+  insertions = fitted(additions, 2)
+  var slots: List<List<StackedLeaf>> = [[], [original], [original]]
+  for id, added in insertions {
+    paper: Paper = if added.is_folded { :folded(id) } else { :single }
+    slots[added.after].grow_by(added.leaves, StackedLeaf { paper })
   }
 
   var stack = slots.flat_map(slot => slot)
   for at, edit leaf in stack { leaf.is_lost = lost.get(at) == true }
 
   // The given formula isn't tidy, and mixes the notes for different places.
+  notes = as_noted(insertions)
   written = losses_in(stack).reversed()
     + notes.map(note => "A{note.after}+{if note.is_folded { "^" } else { "" }}{note.leaves}")
   text = "A^2{if written.is_empty() { "" } else { "({written.join(",")})" }}\nB^4(-B1+1, B1+1)"
