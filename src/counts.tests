@@ -1,5 +1,7 @@
+import server/scenarios { CommandResult, run_command }
 import ./formula
 import ./helpers { one_edit_away }
+import ./main { run_each_command, with_book }
 
 fn complaint(ours: Str, theirs: Str) -> Text {
   volume = Book.of(formula.read(ours))
@@ -97,4 +99,73 @@ test "each reader accepts a book just when it's within the limits" (thick: [Thic
       passed.any(limit => answer.contains(limit))
     }
   }
+}
+
+test "count prints a row for each gathering" with scenarios {
+  with_book("\u{feff}pi^1 A-B^8(-A3, B4+2, B8+^2, -B4+1)\r\n", () => {
+    expect run_command("count book") == CommandResult {
+      stdout: """
+        gathering  original  inserted  lost  surviving
+        pi                1         0     0          1
+        A                 8         0     1          7
+        B                 8         4     1         11
+        all              17         4     2         19
+
+        """,
+    }
+  })
+}
+
+test "count follows a run into the next round" with scenarios {
+  with_book("\u{feff}*^2 Z-2A^4(-Z2, 2A0+1, 2A2+^2, -2A2+2)\r\n", () => {
+    expect run_command("count book") == CommandResult {
+      stdout: """
+        gathering  original  inserted  lost  surviving
+        *                 2         0     0          2
+        Z                 4         0     1          3
+        2A                4         3     1          6
+        all              10         3     2         11
+
+        """,
+    }
+  })
+}
+
+test "nothing is reported when the readers disagree" with scenarios {
+  with_book("A^2", () => {
+    OldReader.leaf_counts.answer_next([])
+    expect run_each_command() == CommandResult {
+      exit_code: 3,
+      stderr: "gatherings: book: the old reader counts no more gatherings, "
+        + "but the new one counts A as 2 + 0 inserted - 0 lost = 2\n",
+    }
+  })
+}
+
+test "nothing is reported when the readers differ in just one thing" with scenarios {
+  ours = LeafCount { signature: "A", original: 2, inserted: 0, lost: 0, surviving: 2 }
+  (theirs, words) = each(
+    (LeafCount { ..ours, signature: "B" }, "B as 2 + 0 inserted - 0 lost = 2"),
+    (LeafCount { ..ours, original: 4 }, "A as 4 + 0 inserted - 0 lost = 2"),
+    (LeafCount { ..ours, inserted: 1 }, "A as 2 + 1 inserted - 0 lost = 2"),
+    (LeafCount { ..ours, lost: 1 }, "A as 2 + 0 inserted - 1 lost = 2"),
+    (LeafCount { ..ours, surviving: 1 }, "A as 2 + 0 inserted - 0 lost = 1"),
+  )
+  with_book("A^2", () => {
+    OldReader.leaf_counts.answer_next([theirs])
+    expect run_each_command() == CommandResult {
+      exit_code: 3,
+      stderr: "gatherings: book: the old reader counts {words}, "
+        + "but the new one counts A as 2 + 0 inserted - 0 lost = 2\n",
+    }
+  })
+}
+
+test "nothing is reported when only the old reader refuses the formula" with scenarios {
+  // Python won't convert so many digits.
+  with_book("A^{"0".repeat(5000)}2", () => {
+    outcome = run_each_command()
+    expect (outcome.exit_code, outcome.stdout, outcome.stderr.lines().size) == (3, "", 1)
+    expect outcome.stderr.starts_with("gatherings: book: the old reader refuses this formula: ")
+  })
 }

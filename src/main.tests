@@ -7,129 +7,19 @@ import ./helpers { Addition, as_noted, fitted }
 import ./old_reader { OldReader }
 
 // Runs a test's commands with this formula in the file "book".
-fn with_book(text: Str, scene: fn()) {
+pub fn with_book(text: Str, scene: fn()) {
   scenarios.run(main, autostart: false, files: [("book", text)], scene)
 }
 
-test "count prints a row for each gathering" with scenarios {
-  with_book("\u{feff}pi^1 A-B^8(-A3, B4+2, B8+^2, -B4+1)\r\n", () => {
-    expect run_command("count book") == CommandResult {
-      stdout: """
-        gathering  original  inserted  lost  surviving
-        pi                1         0     0          1
-        A                 8         0     1          7
-        B                 8         4     1         11
-        all              17         4     2         19
-
-        """,
-    }
-  })
-}
-
-test "a wrong formula is refused" with scenarios {
-  (text, message) = each(
-    ("A^8\nB8", "book:2:2: expected ^ and the number of leaves"),
-    ("A-C^8 B^4", "book: two gatherings are signed B"),
-    ("A^7", "book: in A, folded sheets can't make 7 leaves"),
-    ("A^8(-A9)", "book: there's no leaf A9"),
-    ("A^8(A2+1, -A2+1, -A2+1)", "book: A2+1 is recorded as lost twice"),
-  )
-  with_book(text, () => {
-    expect run_command("count book")
-      == CommandResult { exit_code: 2, stderr: "gatherings: {message}\n" }
-  })
-}
-
-const commands: List<Text> = [
+pub const commands: List<Text> = [
   "count book", "draw book", "draw book scans", "insert book A1", "pages book scans",
   "rescan book scans", "tidy book",
 ]
 
 // With these labels, rescan would have both a page and a stray to report.
-fn run_each_command() -> CommandResult {
+pub fn run_each_command() -> CommandResult {
   write_file("scans", "A1r\nB1r\n")
   run_command(each(commands))
-}
-
-test "two leaves that are noted by their names don't make a third" with scenarios {
-  with_book("A^2(A1+1, A1+2)\n", () => {
-    write_file("scans", "A1r\nA1v\nA1+1r\nA1+1v\nA1+2r\nA1+2v\nA2r\nA2v\n")
-    expect run_command("rescan book scans") == CommandResult {
-      exit_code: 2,
-      stderr: "gatherings: book: two notes insert single leaves at A1, "
-        + "so write one note for those leaves\n",
-    }
-  })
-}
-
-test "every command refuses a note of single leaves that's typed twice" with scenarios {
-  with_book("A^4(A1+1, A3+^2, -A2, A1+1)\n", () => {
-    outcome = run_each_command()
-    expect (outcome.exit_code, outcome.stdout) == (2, "")
-    expect outcome.stderr.contains("at A1, so write one note")
-  })
-}
-
-// The small books come first, so that a missing limit fails this test before it fills the memory.
-test "every command refuses a book that's too large" with scenarios {
-  with_book("", () => {
-    write_file("scans", "A1r\n")
-    for (text, limit) in [
-      ("A^500(A4+1, -A3)\n", 500),
-      ("A^501", 500),
-      ("A-2R^500 *^1(-*1)", 20000),
-      ("A^8888888888", 500),
-      ("A^8(A4+8888888888)", 500),
-      ("A^8(A4+^8888888888)", 500),
-      ("A-8888888B^8\n", 20000),
-    ] {
-      write_file("book", text)
-      for command in commands {
-        outcome = run_command(command)
-        expect (outcome.exit_code, outcome.stdout) == (2, "")
-        expect outcome.stderr.contains("at most {limit} leaves")
-      }
-    }
-  })
-}
-
-test "nothing is reported when the readers disagree" with scenarios {
-  with_book("A^2", () => {
-    OldReader.leaf_counts.answer_next([])
-    expect run_each_command() == CommandResult {
-      exit_code: 3,
-      stderr: "gatherings: book: the old reader counts no more gatherings, "
-        + "but the new one counts A as 2 + 0 inserted - 0 lost = 2\n",
-    }
-  })
-}
-
-test "nothing is reported when the readers differ in just one thing" with scenarios {
-  ours = LeafCount { signature: "A", original: 2, inserted: 0, lost: 0, surviving: 2 }
-  (theirs, words) = each(
-    (LeafCount { ..ours, signature: "B" }, "B as 2 + 0 inserted - 0 lost = 2"),
-    (LeafCount { ..ours, original: 4 }, "A as 4 + 0 inserted - 0 lost = 2"),
-    (LeafCount { ..ours, inserted: 1 }, "A as 2 + 1 inserted - 0 lost = 2"),
-    (LeafCount { ..ours, lost: 1 }, "A as 2 + 0 inserted - 1 lost = 2"),
-    (LeafCount { ..ours, surviving: 1 }, "A as 2 + 0 inserted - 0 lost = 1"),
-  )
-  with_book("A^2", () => {
-    OldReader.leaf_counts.answer_next([theirs])
-    expect run_each_command() == CommandResult {
-      exit_code: 3,
-      stderr: "gatherings: book: the old reader counts {words}, "
-        + "but the new one counts A as 2 + 0 inserted - 0 lost = 2\n",
-    }
-  })
-}
-
-test "nothing is reported when only the old reader refuses the formula" with scenarios {
-  // Python won't convert so many digits.
-  with_book("A^{"0".repeat(5000)}2", () => {
-    outcome = run_each_command()
-    expect (outcome.exit_code, outcome.stdout, outcome.stderr.lines().size) == (3, "", 1)
-    expect outcome.stderr.starts_with("gatherings: book: the old reader refuses this formula: ")
-  })
 }
 
 test "a missing file is named" with scenarios {
@@ -808,84 +698,6 @@ test "pages prints a name exactly, and a label without its control characters" w
   })
 }
 
-test "draw shows folds, single leaves and losses" with scenarios {
-  with_book("pi^1 A^6(-A2, A3+1, A4+^2, A0+1)", () => {
-    expect run_command("draw book") == CommandResult {
-      stdout: """
-        Gathering pi
-         ─── pi1  single
-
-        Gathering A
-         ───────── A0+1  single
-        ┌───────── A1    with A6
-        │ ┌······· A2    lost, was with A5
-        │ │ ┌───── A3    with A4
-        │ │ │  ─── A3+1  single
-        │ │ └───── A4    with A3
-        │ │ ┌───── A4+1  with A4+2
-        │ │ └───── A4+2  with A4+1
-        │ └─────── A5    with lost A2
-        └───────── A6    with A1
-
-        """,
-    }
-  })
-}
-
-test "draw matches each surviving leaf to its scans" with scenarios {
-  with_book("A^2(-A2, A1+1)", () => {
-    expect run_command("draw book -", input: "A1v\nA1r\nA1+1r\nA1+1r\nA2r\n") == CommandResult {
-      stdout: """
-        Gathering A
-        ┌───── A1    with lost A2       front: line 2                back: line 1
-        │  ─── A1+1  single             front: 2 scans (lines 3, 4)  back: no scan
-        └····· A2    lost, was with A1
-
-        """,
-      stderr: "gatherings: line 5: A2r is on a leaf recorded as lost\n",
-    }
-  })
-}
-
-test "draw warns when it can't read the scans" with scenarios {
-  with_book("A^1", () => {
-    expect run_command("draw book -", input: "A1r.tif\nA1v.tif\n") == CommandResult {
-      stdout: "Gathering A\n ─── A1  single  front: no scan  back: no scan\n",
-      stderr: """
-        gatherings: line 1: A1r.tif isn't a label, such as A1r or A1+1v
-        gatherings: line 2: A1v.tif isn't a label, such as A1r or A1+1v
-
-        """,
-    }
-  })
-}
-
-test "tidy joins runs and sorts notes" with scenarios {
-  with_book("H^8\nI^8 (-I7,I2+1,-I1)\nK^8(K8+^2) L^4", () => {
-    expect run_command("tidy book")
-      == CommandResult { stdout: "H-K^8(I2+1, -I1, -I7, K8+^2) L^4\n" }
-
-    OldReader.write_formula.answer_next("H^8")
-    expect run_command("tidy book") == CommandResult {
-      exit_code: 3,
-      stderr: "gatherings: book: the old module's formula isn't the same book: H^8\n",
-    }
-  })
-}
-
-test "a folded note keeps two notes of single leaves apart" with scenarios {
-  with_book("A-B^2(B1+1, A1+1, A1+^2, A1+^2, A1+2, -A1+2)\n", () => {
-    expect run_command("tidy book")
-      == CommandResult { stdout: "A-B^2(A1+1, A1+^2, A1+^2, A1+2, -A1+2, B1+1)\n" }
-  })
-}
-
-test "a book may be just at both limits" with scenarios {
-  with_book("A-Z^500 2A-2Q^500 2R^498(2R1+^2)\n", () => {
-    expect run_command("tidy book") == CommandResult { stdout: "A-2Q^500 2R^498(2R1+^2)\n" }
-  })
-}
-
 test "insert prints the new formula, names the new leaf and changes no file" with scenarios {
   (text, leaf, printed, added) = each(
     ("A-C^8\n", "B4", "A-C^8(B4+1)\n", "B4+1"),
@@ -1276,39 +1088,6 @@ test "joining two lists never loses a rejection unnoticed" (
   })
 }
 
-test "count follows a run into the next round" with scenarios {
-  with_book("\u{feff}*^2 Z-2A^4(-Z2, 2A0+1, 2A2+^2, -2A2+2)\r\n", () => {
-    expect run_command("count book") == CommandResult {
-      stdout: """
-        gathering  original  inserted  lost  surviving
-        *                 2         0     0          2
-        Z                 4         0     1          3
-        2A                4         3     1          6
-        all              10         3     2         11
-
-        """,
-    }
-  })
-}
-
-test "draw shows a loss in nested inserted sheets" with scenarios {
-  with_book("A^2(A1+^4, A1+1, -A1+1)\n", () => {
-    expect run_command("draw book") == CommandResult {
-      stdout: """
-        Gathering A
-        ┌───────── A1    with A2
-        │ ┌······· A1+1  lost, was with A1+4
-        │ │ ┌───── A1+2  with A1+3
-        │ │ └───── A1+3  with A1+2
-        │ └─────── A1+4  with lost A1+1
-        │  ─────── A1+5  single
-        └───────── A2    with A1
-
-        """,
-    }
-  })
-}
-
 test "rescan asks for an inserted leaf's page, and never for a lost leaf's" with scenarios {
   with_book("A^2(A1+1, -A2)\n", () => {
     write_file("scans", "A1r\nA2r\nA1+01v\n")
@@ -1316,15 +1095,6 @@ test "rescan asks for an inserted leaf's page, and never for a lost leaf's" with
       exit_code: 1,
       stdout: "A1v    no scan\nA1+1r  no scan\n",
       stderr: "gatherings: line 2: A2r is on a leaf recorded as lost\n",
-    }
-  })
-}
-
-test "tidy doesn't move a note that follows the wrong gathering" with scenarios {
-  with_book("A^8\nB-C^8(-A1)\n", () => {
-    expect run_command("tidy book") == CommandResult {
-      exit_code: 2,
-      stderr: "gatherings: book:2:8: a note about A has to follow that gathering\n",
     }
   })
 }
