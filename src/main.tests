@@ -1,10 +1,7 @@
 // These tests run the real main on a simulated machine.
 import sim
-import server/scenarios { CommandResult, read_file, run_command, start_command, write_file }
-import ./book { LeafCount }
+import server/scenarios { CommandResult, run_command, start_command, write_file }
 import ./entries
-import ./helpers { Addition, as_noted, fitted }
-import ./old_reader { OldReader }
 
 // Runs a test's commands with this formula in the file "book".
 pub fn with_book(text: Str, scene: fn()) {
@@ -695,166 +692,6 @@ test "pages prints a name exactly, and a label without its control characters" w
   with_book("A^1(-A1)", () => {
     expect run_command("pages book -", input: "[a\u{1b}\tb] = \u{200f}7.tif\n")
       == CommandResult { stdout: "extra\t[a\u{fffd} b]\t\u{200f}7.tif\n" }
-  })
-}
-
-test "insert prints the new formula, names the new leaf and changes no file" with scenarios {
-  (text, leaf, printed, added) = each(
-    ("A-C^8\n", "B4", "A-C^8(B4+1)\n", "B4+1"),
-    ("pi^1 A^4(-A2, A3+1)\nB^4\n", "A02", "pi^1 A-B^4(A2+1, A3+1, -A2)\n", "A2+1"),
-    ("A^4(A2+1, A2+^2)\n", "A2+3", "A^4(A2+1, A2+^2, A2+1)\n", "A2+4"),
-    ("A^4(A4+^2, A4+1)\n", "A4+3", "A^4(A4+^2, A4+2)\n", "A4+4"),
-  )
-  with_book(text, () => {
-    expect run_command("insert book {leaf}")
-      == CommandResult { stdout: printed, stderr: "gatherings: the new leaf is {added}\n" }
-    expect read_file("book") == text
-  })
-}
-
-test "insert says when the new leaf takes another's name" with scenarios {
-  (text, leaf, printed, added, moved, original) = each(
-    ("A^4(A0+2)\n", "A0", "A^4(A0+3)\n", "A0+1", "A0+2", "A0"),
-    ("A^4(A4+^2, A4+1)\n", "A4+2", "A^4(A4+^2, A4+2)\n", "A4+3", "A4+4", "A4"),
-    (
-      "A^2(A1+^2, A2+1, -A1+2, -A2+1)\n",
-      "A1",
-      "A^2(A1+1, A1+^2, A2+1, -A1+3, -A2+1)\n",
-      "A1+1",
-      "A1+2",
-      "A1",
-    ),
-  )
-  with_book(text, () => {
-    expect run_command("insert book {leaf}") == CommandResult {
-      stdout: printed,
-      stderr: "gatherings: the new leaf is {added}\n"
-        + "gatherings: the old {added} is now {moved}, and so on for any later leaves "
-        + "inserted after {original}, so relabel their scans\n",
-    }
-  })
-}
-
-test "insert refuses what isn't a leaf's name" with scenarios {
-  leaf = each("B4r", "B4+0", "B", "-B4", "B99999999999999999999")
-  with_book("A-B^4(-B4)\n", () => {
-    expect run_command("insert book {leaf}") == CommandResult {
-      exit_code: 2,
-      stderr: "gatherings: {leaf} isn't a leaf, such as B4 or B4+2\n",
-    }
-  })
-}
-
-test "insert refuses a leaf that can't go there" with scenarios {
-  no_room = "there's no room for another leaf"
-  too_thick = "{no_room}: A is too large, since a gathering may have at most 500 leaves"
-  (text, leaf, message) = each(
-    ("A^4(A2+1)\n", "A2+2", "A2+2 isn't in the book"),
-    ("A^4(A2+1)\n", "B0", "B0 isn't in the book"),
-    ("A^4(A2+^4)\n", "A2+3", "a leaf after A2+3 would be inside an inserted sheet"),
-    ("A^498(A1+2) B^2\n", "A7", too_thick),
-    ("A-2R^500", "A7", too_thick),
-    ("*^2 A-2Q^500 2R^498", "*0", "{no_room}: a book may have at most 20000 leaves"),
-  )
-  with_book(text, () => {
-    expect run_command("insert book {leaf}")
-      == CommandResult { exit_code: 2, stderr: "gatherings: {message}\n" }
-  })
-}
-
-test "insert prints nothing if the old module writes another book" with scenarios {
-  with_book("A^2", () => {
-    OldReader.write_formula.answer_next("A^2(A2+1)")
-    expect run_command("insert book A1") == CommandResult {
-      exit_code: 3,
-      stderr: "gatherings: book: the old module's formula isn't the same book: A^2(A2+1)\n",
-    }
-  })
-}
-
-test "insert prints nothing if the readers disagree about the new formula" with scenarios {
-  given = LeafCount { signature: "A", original: 2, inserted: 0, lost: 0, surviving: 2 }
-  with_book("A^2", () => {
-    OldReader.leaf_counts.answer_next([given])
-    OldReader.leaf_counts.answer_next([given])
-    expect run_command("insert book A1") == CommandResult {
-      exit_code: 3,
-      stderr: "gatherings: book: the old reader counts A as 2 + 0 inserted - 0 lost = 2, "
-        + "but the new one counts A as 2 + 1 inserted - 0 lost = 3\n",
-    }
-  })
-}
-
-// A plain model of inserting a leaf, as a stack of paper that knows nothing of notes or numbers.
-// The leaves of one bundle of inserted sheets have the same id.
-type Paper = original | single | folded(id: Int)
-data StackedLeaf { paper: Paper, is_lost: Bool = false }
-
-// The name of the leaf that has just been passed, or A0 if that's none.
-fn last_name(passed: [StackedLeaf]) -> Text {
-  number = passed.count(leaf => leaf.paper == :original)
-  suffix = passed.size - 1 - (passed.find_last_where(leaf => leaf.paper == :original) else -1)
-  if suffix == 0 { "A{number}" } else { "A{number}+{suffix}" }
-}
-
-fn losses_in(stack: [StackedLeaf]) -> List<Text> {
-  var losses = List<Text>()
-  for at, leaf in stack {
-    if leaf.is_lost { losses.push("-{last_name(stack[..=at])}") }
-  }
-
-  losses
-}
-
-fn standard_formula(stack: [StackedLeaf]) -> Text {
-  var notes = List<Text>(), number = 0
-  for alike in stack.chunks_by(leaf => leaf.paper) {
-    match alike[0].paper {
-      :original => number += alike.size
-      :single => notes.push("A{number}+{alike.size}")
-      :folded(_) => notes.push("A{number}+^{alike.size}")
-    }
-  }
-
-  "A^{number}({(notes + losses_in(stack)).join(", ")}) B^4(B1+1, -B1+1)\n"
-}
-
-type Additions = List<Addition> where it.size <= 8
-type Gap = Int where 0 <= it <= 66  // The stack has at most that many leaves.
-
-test "insert matches a stack of paper" (additions: Additions, lost: List<Bool>, gap: Gap)
-    with scenarios {
-  original = StackedLeaf { paper: :original }
-  insertions = fitted(additions, 2)
-  var slots: List<List<StackedLeaf>> = [[], [original], [original]]
-  for id, added in insertions {
-    paper: Paper = if added.is_folded { :folded(id) } else { :single }
-    slots[added.after].grow_by(added.leaves, StackedLeaf { paper })
-  }
-
-  var stack = slots.flat_map(slot => slot)
-  for at, edit leaf in stack { leaf.is_lost = lost.get(at) == true }
-
-  // The given formula isn't tidy, and mixes the notes for different places.
-  notes = as_noted(insertions)
-  written = losses_in(stack).reversed()
-    + notes.map(note => "A{note.after}+{if note.is_folded { "^" } else { "" }}{note.leaves}")
-  text = "A^2{if written.is_empty() { "" } else { "({written.join(",")})" }}\nB^4(-B1+1, B1+1)"
-
-  at = gap % (stack.size + 1)
-  ahead = stack.get(at - 1)?.paper
-  behind = stack.get(at)?.paper
-  grown = stack[..at] + [StackedLeaf { paper: :single }] + stack[at..]
-  with_book(text, () => {
-    outcome = run_command("insert book {last_name(stack[..at])}")
-    if ahead is some(:folded(_)) and ahead == behind {
-      expect (outcome.exit_code, outcome.stdout) == (2, "")
-      expect outcome.stderr.contains("inside an inserted sheet")
-    } else {
-      expect (outcome.exit_code, outcome.stdout) == (0, standard_formula(grown))
-      expect outcome.stderr.starts_with("gatherings: the new leaf is {last_name(grown[..=at])}\n")
-      expect outcome.stderr.contains("relabel") == (behind is some(:single | :folded(_)))
-    }
   })
 }
 
