@@ -2,6 +2,7 @@
 import sim
 import server/scenarios { CommandResult, run_command, start_command, write_file }
 import ./entries
+import ./scan_helpers { Padding, PlainLine, Subject, nameless_advice, retake_message }
 
 // Runs a test's commands with this formula in the file "book".
 pub fn with_book(text: Str, scene: fn()) {
@@ -142,41 +143,24 @@ test "rescan matches a plain model" (fates: [(Fate, Copies, Copies); 6]) with sc
   })
 }
 
-// In the book A^2(-A2), the last three are strays.
-table Entry | written: Str {
-  front     | "A1r"
-  back      | "A1v"
-  blank     | ""
-  lost      | "A2r"
-  elsewhere | "B1r"
-  no_label  | "spine"
-}
-
-table Padding | written: Str {
-  bare        | ""
-  ascii       | " \t"
-  no_break    | "\u{a0}"
-  wide        | "\u{3000}"
-}
-
 table Ending | written: Str {
   lf         | "\n"
   cr_lf      | "\r\n"
   cr         | "\r"
 }
 
-data SavedList { has_mark: Bool, lines: List<(Padding, Entry, Padding, Ending)> }
+data SavedList { has_mark: Bool, lines: List<(Padding, PlainLine, Padding, Ending)> }
 
 test "how lists were saved and joined makes no difference" (lists: [SavedList; 3]) with scenarios {
   var joined = "", plain = ""
   for list in lists {
     if list.has_mark { joined.add(byte_order_mark) }
-    for (ahead, entry, behind, ending) in list.lines {
-      joined.add("{ahead.written}{entry.written}{behind.written}")
+    for (ahead, line, behind, ending) in list.lines {
+      joined.add("{ahead.written}{line.written()}{behind.written}")
 
       // An LF straight after a CR wouldn't end a line of its own.
       joined.add(if ending == :lf and joined.ends_with("\r") { "\r\n" } else { ending.written })
-      plain.add("{entry.written}\n")
+      plain.add("{line.written()}\n")
     }
   }
 
@@ -215,15 +199,16 @@ test "a list is refused just when it has the signs of UTF-16" (pieces: List<Piec
   })
 }
 
-test "each command that reads scans names just the strays" (entries: List<Entry>) with scenarios {
+test "each command that reads scans names just the strays" (lines: List<PlainLine>) with scenarios {
   var strays = List<Text>()
-  for at, entry in entries {
-    if entry is :lost | :elsewhere | :no_label { strays.push("line {at + 1}: {entry.written}") }
+  for at, line in lines {
+    if line is :blank | :label(:front | :back) { continue }
+    strays.push("line {at + 1}: {line.written()}")
   }
 
   with_book("A^2(-A2)", () => {
     for command in ["rescan book -", "draw book -", "pages book -"] {
-      outcome = run_command(command, input: entries.map(entry => entry.written).join("\n"))
+      outcome = run_command(command, input: lines.map(line => line.written()).join("\n"))
       named = outcome.stderr.lines().map(line => "{line.cut_text(" is").0}")
       expect named == strays.map(stray => "gatherings: {stray}")
     }
@@ -342,8 +327,6 @@ test "rejecting a name that no scan has is one stray" with scenarios {
     }
   })
 }
-
-const nameless_advice = "; a scan with no name can't be rejected, so delete its line"
 
 test "trying to reject a scan with no name tells the way out" with scenarios {
   (attempt, name) = each(("reject A1v", "A1v"), ("reject line 2", "line"))
@@ -547,11 +530,6 @@ test "an extra is a stray only if its image has two labels" with scenarios {
   })
 }
 
-// What's said on standard error about an extra's label that needs retaking.
-fn retake_message(label: Str) -> Text {
-  "gatherings: {label} needs retaking, though an unwanted extra's lines can be deleted\n"
-}
-
 test "rescan asks for a rejected cover" with scenarios {
   with_book("A^1\n", () => {
     write_file("scans", "[front cover] = 1.tif\nA1r = 2.tif\nA1v = 3.tif\nreject 1.tif glare\n")
@@ -693,16 +671,6 @@ test "pages prints a name exactly, and a label without its control characters" w
     expect run_command("pages book -", input: "[a\u{1b}\tb] = \u{200f}7.tif\n")
       == CommandResult { stdout: "extra\t[a\u{fffd} b]\t\u{200f}7.tif\n" }
   })
-}
-
-// A plain model of which scans count, written from the rules. Its book is A^2(-A2).
-table Subject | label: Str      | respelled: Str {
-  front       | "A1r"           | "A01r"
-  back        | "A1v"           | "A001v"
-  lost        | "A2r"           | "A02r"
-  elsewhere   | "B1r"           | "B01r"
-  cover       | "[front cover]" | "[ front\u{a0}\tcover]"
-  spine       | "[spine]"       | "[spine ]"
 }
 
 type Image = a | b | c | d | e
