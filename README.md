@@ -1,11 +1,77 @@
 # Gatherings
 
-Reads the formula for an old book's gatherings, works out which leaves share a sheet, and lists the
-pages that need rescanning, and each page's image. It replaces the reader in python/formulas.py, and
-checks that module's leaf counts against its own on every run.
+This program helps a library to scan an old book completely. You give it the *formula* that
+describes how the book is put together, and a list of the scans that were made. It tells you which
+pages have to be scanned again, and then which image to use for each page of the digital copy.
+
+An old book is made of *sheets* of paper, each folded once. Each half of a sheet is a *leaf*, and the
+two halves are *partners*. A leaf has two *pages*, its front and its back. A *gathering* is a bundle
+of sheets that are nested inside one another, and is known by its *signature*, such as A. The
+gatherings are sewn together to make the book. Over the years some leaves are lost and others are
+inserted, and the formula notes both.
+
+The program replaces an older reader of formulas, python/formulas.py, and checks that module's leaf
+counts against its own on every run.
 
 Build it with `stet build`, which needs Python 3.11 and a C compiler. That writes tmp/main, and the
 folder tmp/main.foreign, which has to stay beside it.
+
+## From a formula to a list of pages
+
+First write the formula in a file. This book has one gathering, A, of four leaves, and its third
+leaf is lost.
+
+```console
+$ echo 'A^4(-A3)' > book
+```
+
+Then list the scans, with a label and an image's name on each line. `A1r` is the front of leaf A1,
+and `A1v` is its back. Words in square brackets label an *extra*, which is an image of no page.
+
+```console
+$ printf '%s\n' '[front cover] = 1.tif' 'A1r = 2.tif' 'A1v = 3.tif' > scans
+
+$ printf '%s\n' 'A2r = 4.tif' 'A2v = 5.tif' 'A4r = 6.tif' >> scans
+```
+
+If an image is bad, add a line that rejects it. `rescan` then lists the pages to scan again. Here
+one was rejected and one was missed. It never asks for a lost leaf.
+
+```console
+$ echo 'reject 3.tif out of focus' >> scans
+
+$ tmp/main rescan book scans
+A1v  rejected (3.tif: out of focus)
+A4v  no scan
+```
+
+Scan those pages, and add each new image under a new name. The list is complete when `rescan` prints
+nothing and exits with 0.
+
+```console
+$ printf '%s\n' 'A1v = 7.tif' 'A4v = 8.tif' >> scans
+
+$ tmp/main rescan book scans
+```
+
+Now `pages` gives the image for each surviving page in reading order, and then the extras.
+
+```console
+$ tmp/main pages book scans
+1	A1r	2.tif
+2	A1v	7.tif
+3	A2r	4.tif
+4	A2v	5.tif
+5	A4r	6.tif
+6	A4v	8.tif
+extra	[front cover]	1.tif
+```
+
+## The other commands
+
+`count` counts each gathering's leaves. `draw` shows which leaves share a sheet, and each page's
+scans if you give it a list. `tidy` has the Python module write the formula in its standard form,
+with runs joined and notes sorted. `insert` adds a leaf, and has its own section below.
 
 ```console
 $ cat sample/formula.txt
@@ -33,29 +99,27 @@ Gathering B
 │ └····· B3    lost, was with B2
 └─────── B4    with B1            front: line 13  back: line 14
 
-$ tmp/main rescan sample/formula.txt sample/scans.txt
-B1+1v  no scan
-B2v    2 scans (lines 11, 12)
-
 $ tmp/main tidy sample/formula.txt
 pi^1 A^2 B^4(B1+1, -B3)
 ```
 
-`draw` also works without scans. `tidy` has the Python module write the formula, with runs joined
-and notes sorted.
+## Exit codes
 
 | Exit code | Meaning |
 |-|-|
-| 0 | Done. For `rescan` and `pages`, the scans match the book exactly |
-| 1 | `rescan` or `pages` found strays, pages that need rescanning, or extras that need retaking. The whole list is still printed |
-| 2 | The command line, a file or the formula is wrong, or `insert` can't put a leaf there |
+| 0 | The command is done. For `rescan` and `pages`, the scans match the book exactly. `draw` exits with 0 even if they don't |
+| 1 | `rescan` or `pages` found pages that need rescanning, extras that need retaking, or *strays*, which are lines of the list that are wrong. The whole list is still printed |
+| 2 | The command line, a file or the formula is wrong, `insert` can't put a leaf there, or tmp/main.foreign is missing |
 | 3 | The Python module disagrees with the command, so no result is printed |
 | 4 | The output couldn't be written |
+| 101 | The Python process was killed before the formula was checked, so no result is printed |
 | 102 | Memory ran out, as it can if a file is too large to hold. The system may kill the command first |
 
 ## The shorthand
 
-Gatherings are separated by spaces or line breaks.
+A formula lists the gatherings in order, separated by spaces or line breaks. A *note*, in
+parentheses, records lost or inserted leaves. A *place* is the gap after an original leaf, or the
+one at the very front of a gathering.
 
 | Write | For |
 |-|-|
@@ -79,12 +143,22 @@ warns you if you don't, and they'll then be taken for other leaves. The same goe
 number in a note that's ahead of another.
 
 A signature is made of ASCII letters or stars, as in `A`, `Aa` or `*`, with a number in front from
-the second round on. No two gatherings may have the same one.
+the second round on.
+
+A book is *impossible*, and its formula is refused, if:
+
+- two gatherings have one signature
+- sheets can't make the size of a gathering or of a folded note
+- a note is about a leaf that isn't there, or a leaf is recorded as lost twice
+- one place has two notes of single leaves, with no folded note for that place between them
+- it's over a limit
 
 A gathering may have at most 500 leaves, and a book at most 20000. Original and inserted leaves
 count, lost or not. Anything larger is refused at once, by every command and by the old reader.
+On a book of 20000 leaves, each command takes under a second, whatever the size of its gatherings,
+and even if every page was rejected once and retaken.
 
-### Adding a leaf that turns up
+## Adding a leaf that turns up
 
 `insert FORMULA LEAF` prints the formula in its standard form, with one more single leaf directly
 after LEAF. It changes no file, and says on standard error what to label the leaf's scans with.
@@ -109,23 +183,29 @@ an inserted sheet, or would take the gathering or the book over its limit.
 
 Inserted leaves that lie behind it in the same place are renumbered, so after `insert book B1`, the
 old B1+1 is B1+2. Their losses follow them in the printed formula. **Their scans don't,** so relabel
-those before you add the new leaf's. `insert` tells you when leaves are renumbered.
+those before you add the new leaf's. A second line on standard error tells you when leaves are
+renumbered.
 
-## Scans
+## The list of scans
 
 The list is UTF-8 text with one entry on each line, and `-` reads it from standard input. Lines end
 in LF, CR LF or CR, in any mix. A list that has a zero byte anywhere, or begins with a UTF-16
-byte-order mark, is refused: save it as UTF-8. Any other line that isn't UTF-8 is just a stray.
+byte-order mark, is refused, so save it as UTF-8. Any other line that isn't UTF-8 is just a stray.
 
 | Write | For |
 |-|-|
-| `A1r` | A scan of a page. Its label is a leaf's name with `r` for the front or `v` for the back, as in `B2v` or `B1+1r` |
+| `A1r` | A scan of a page. Its label is a leaf's name with `r` for the front or `v` for the back, as in `B2v` or `B1+1r`. With no name, it's a *bare label* |
 | `A1r = 0007.tif` | A scan with its image's name. Spaces around `=` are optional |
 | `[front cover] = 0001.tif` | An *extra*, which is an image of no page. Its label is some words in square brackets, and extras may share one |
 | `reject 0007.tif out of focus` | That image is rejected. The reason is optional |
 
 A name is one word without `=` or control characters, and is compared exactly. In a reason or an
 extra's label, spaces at the ends are dropped, and each run of them inside becomes one space.
+
+**Names are never checked against the image files.** So a name that's misspelled or cut short goes
+unnoticed, and `1.tif` and `./1.tif` are taken for two images.
+
+### Which scans count
 
 These rules say which scans and extras count, and apply in this order:
 
@@ -138,6 +218,8 @@ These rules say which scans and extras count, and apply in this order:
 A surviving page needs rescanning unless exactly one of its scans counts. A line is also a *stray*
 if it can't be read, its page isn't in the book or is on a lost leaf, or it rejects a name that no
 scan or extra has. `draw`, `pages` and `rescan` name strays on standard error.
+
+### Rejections that go wrong
 
 A rejection is `reject` in lower case and then a name, in UTF-8. So `Reject 2.tif`, or a reason with
 an accent saved in Latin-1, is a stray that "rejects nothing", and its image stays in use.
@@ -156,33 +238,13 @@ one of a name, is a stray if the name of an image that's still in use:
 An image is still in use if some scan or extra has exactly that name, and no line rejects it. **Only
 these two slips are noticed.** Any other words are just a reason, as in `duplicate of 4.tif`.
 
-### Rejecting, retaking and listing the pages
-
-```console
-$ echo 'A^2' > book
-
-$ printf '%s\n' '[front cover] = 1.tif' 'A1r = 2.tif' 'A1v = 3.tif' 'A2r = 4.tif' A2v > scans
-
-$ echo 'reject 3.tif out of focus' >> scans
-
-$ tmp/main rescan book scans
-A1v  rejected (3.tif: out of focus)
-
-$ echo 'A1v = 12.tif' >> scans
-
-$ tmp/main rescan book scans
-
-$ tmp/main pages book scans
-1	A1r	2.tif
-2	A1v	12.tif
-3	A2r	4.tif
-4	A2v	line 5
-extra	[front cover]	1.tif
-```
+### What `pages` prints
 
 `pages` prints three fields, separated by tabs, for each surviving page in reading order: its number,
-its label and its image. A scan with no name is given by its line, and a page that `rescan` requests
-has `needs rescanning`. The extras that count follow, in the order of their lines.
+its label and its image. A scan with no name is given by its line, as in `line 5`, and a page that
+`rescan` requests has `needs rescanning`. The extras that count follow, in the order of their lines.
+
+### Extras that need retaking
 
 An extra's label *needs retaking* if one of its images is rejected and none counts. `draw`, `pages`
 and `rescan` name each such label on standard error, after the strays, and the last two exit with 1.
@@ -197,97 +259,48 @@ $ tmp/main rescan book scans
 gatherings: [front cover] needs retaking, though an unwanted extra's lines can be deleted
 ```
 
-## What's proved
+## What's proved, and what's only tested
 
-The proofs start from what the formula, LEAF and each line of the scans were read as. Reading them is
-only tested, and so is that each command goes on to print the answer that it worked out.
+The proofs start from what the formula, LEAF and each line of the scans were read as. These things
+are proved:
 
-**The book.**
+- **The book.** The new reader accepts every possible book, memory allowing, and no other. The book
+  has just the formula's gatherings, in its order, with just the leaves, sheets and losses that it
+  gives. A leaf has at most one partner, and is that partner's partner. Each surviving leaf has
+  exactly one front and one back, and no two pages have the same label.
+- **Inserted leaves.** Adding a note, single or folded, or raising the number in a note of single
+  leaves, changes no other leaf's partner, though it may renumber leaves. `insert` refuses a leaf as
+  not in the book, inside a sheet or over a limit just when that's so.
+- **Which scans count.** Each bare label counts. A named scan or an extra counts once, just when no
+  line rejects its image or gives it another label. None is made up.
+- **Rescans.** In the list that `rescan` makes, a line begins with a surviving page's label just
+  when none of its scans counts, or several do. No line begins with a lost leaf's label.
+- **Pages.** `pages` works out one row for each surviving page, and then only extras, leaving out
+  none that counts. No row names a rejected image, an image that another row names, or one that the
+  list labels otherwise. A row needs rescanning just when `rescan` requests its page.
+- **Extras.** A label is found to need retaking just when one of its images is rejected and none
+  counts. `rescan` and `pages` never exit with 0 while an extra's label has no image that counts.
+- **Line endings.** A list is converted to the same text whether all its lines end in LF, in CR LF
+  or in CR, and the endings never decide whether it's taken for UTF-16.
+- **The two readers.** A result is printed, or strays are listed, only after both readers have
+  counted a file's formula alike, and the result is made from that formula's book. Their comparison
+  fails only if the old reader refuses the formula or counts differently.
 
-- The new reader accepts every possible book, memory allowing, and no other. A book is impossible if:
-  - two gatherings have one signature
-  - sheets can't make the size of a gathering or of a folded note
-  - a note is about a leaf that isn't there, or a leaf is lost twice
-  - one place has two notes of single leaves, with no folded note for that place between them
-  - it's over a limit
-- No accepted book has more than 500 leaves in a gathering, or 20000 in all.
-- The book has just the formula's gatherings, in its order. Each has just the leaves that the formula
-  gives, and just those recorded as lost are lost.
-- A leaf has at most one partner, and is that partner's partner. The first original leaf of a folded
-  gathering is joined to the last, and so on inward, whatever is inserted or lost. The leaves of each
-  folded note pair up in the same way, and no other leaves are joined.
-- Inserting leaves changes no other leaf's partner, whether you add a note, single or folded, or
-  raise the number in a note of single leaves. That includes the leaves of inserted sheets, though
-  those that come after the note may be renumbered. In an edit by hand, their losses and scans don't
-  follow them to the new numbers.
-- Each surviving leaf has exactly one front and one back in the list of pages, which has nothing else.
+Nothing is proved of the Python module, so what it writes is checked on every run, and isn't printed
+if it's wrong. What `tidy` prints reads back as the same book. What `insert` prints is accepted by
+both readers, and has exactly one more leaf, which is single, isn't lost and lies directly after
+LEAF. Every other leaf keeps its gathering, its order and its partner, and is lost just if it was.
 
-**Adding a leaf.**
+These things are only tested:
 
-- The new formula's book has exactly one more leaf. That leaf is single, isn't lost, and lies
-  directly after LEAF.
-- Every other leaf keeps its gathering, its order and its partner, and is lost just if it was. It may
-  be renumbered, and then its scans need relabeling.
-- A leaf is refused as not in the book, inside a sheet or over a limit just when that's so.
-
-The Python module writes the new formula, so the first two are checked on every run. If its text
-doesn't read back as the right book, `insert` prints no formula and exits with 3. That you do get a
-formula for a leaf that isn't refused is only tested.
-
-**Which scans count.** A line that can't be read is a stray, and rejects nothing.
-
-- Each bare label counts once for each line that has it, and a label with a name is taken once,
-  however often it's repeated. None is made up.
-- A named scan or an extra counts just when no line rejects its image or gives it another label.
-- So in a list with no names, a page has as many scans as there are lines with its label.
-
-**The rescans.** These are about the text of the list that `rescan` makes.
-
-- No two pages have the same label, so a surviving page's label is never a lost page's too.
-- Each line of the list begins with the label of a surviving page, and never with a lost leaf's.
-- A surviving page's label is on the list just when none of its scans counts, or several do.
-
-**The pages.** These are about the rows that `pages` works out. Writing them out as text, with their
-numbers, is only tested.
-
-- No row has a rejected image, and no two rows have the same name.
-- A row has an image only if the list gives that image the row's label, and no other label.
-- A row needs rescanning just when it's for a page that `rescan` requests.
-- Each surviving page has one row, and no other page has any. Only extras follow them, and none that
-  counts is left out.
-
-**The extras.**
-
-- A label is found to need retaking just when one of its images is rejected and none counts.
-- `rescan` and `pages` never exit with 0 while an extra's label in the list has no image that
-  counts. That they do exit with 0 for a complete list is only tested.
-
-**Line endings.** A list is converted to the same text whether all its lines end in LF, in CR LF or
-in CR, and the endings never decide whether it's taken for UTF-16. Mixed endings are only tested,
-and so is that each command uses the converted text.
-
-**The two readers.** Their counts are compared on every run, since nothing is proved of the Python
-module. It's proved that no command gets around that comparison:
-
-- A result is printed, or strays are listed, only after the readers have agreed on the text of
-  a file that was read. The result is made from the book that this text gives, and from no other.
-- `insert` prints its new formula only after both readers have accepted that very text and agreed on
-  it. That the other commands then accept it is only tested.
-- The comparison fails only if the old reader refuses the formula or counts differently.
-
-**Also checked on every run:** what `tidy` prints reads back as the same book.
-
-**Also only tested:**
-
-- Input: that each command opens the files it was given, which texts aren't formulas, that reading
-  gives up on size only past 20000 gatherings, that a refusal is quick, and which lists are taken for
-  UTF-16.
-- Answers: the counts of leaves, that every stray is named, the order of pages, extras and
-  retakes, line numbers, and the name that `insert` gives for the new leaf and its warning to
-  relabel.
-- Output: the standard form, what a line of `rescan` says after its label, the drawing, the table of
-  counts, the messages and the rest of the exit codes.
+- Opening the right files, and reading the formula, LEAF and the lines. That covers which texts
+  aren't formulas, and that reading gives up on size quickly, but only past 20000 gatherings.
+- Which lists are taken for UTF-16, mixed line endings, and that the converted text is used.
+- The counts of leaves, the order of pages, extras and warnings, line numbers, that every stray is
+  named, and that the two slips in a reason are noticed.
+- That `insert` does give a formula for a leaf that isn't refused, that the other commands accept
+  it, and what it says about labels.
+- That each command goes on to print its answer, and how it's written: the rows of `pages`, what
+  follows a label in `rescan`, the drawing, the table of counts, the standard form and the messages.
+- The rest of the exit codes from 0 to 4, including 0 for a complete list.
 - The Python module.
-
-On a book of 20000 leaves, each command takes under a second, whatever the size of its gatherings,
-and even if every page was rejected once and retaken.

@@ -37,3 +37,10 @@ save_with_leaf A1
 test "$(cat book)" = 'A^2(A1+1)'
 if save_with_leaf A3; then echo "A3 wasn't refused"; exit 1; fi
 test "$(cat book)" = 'A^2(A1+1)'
+
+# Without the folder that's built beside it, the program can't start.
+cp "$PROGRAM" alone
+PROGRAM=./alone
+exits_with 2 count book
+test ! -s out
+grep -q 'foreign.* is missing' err
