@@ -155,6 +155,7 @@ pub proof fn with_later_notes(
   require adds_single(ahead, amended, after)
   claim adds_single(ahead + behind, amended + behind, after)
 
+  // This covers the other leaves, so the induction is only about the new one.
   renumbering.later_notes_move(one_leaf(after), ahead, amended, behind)
   if behind.size > 0 {
     with_later_notes(ahead, amended, behind[..behind.size - 1], after)

@@ -57,6 +57,7 @@ pub proof fn inserting_keeps_partners(
       change.keeps_partners(before, grown)
     }
   } by {
+    // What holds of the notes then holds of the gatherings that they give.
     renumbering.from_notes(change, plain[at], amended[at], before, grown)
   }
 }
