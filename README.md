@@ -4,9 +4,9 @@ This program helps a library to scan an old book completely. You give it the *fo
 describes how the book is put together, and a list of the scans that were made. It tells you which
 pages have to be scanned again, and then which image to use for each page of the digital copy.
 
-An old book is made of *sheets* of paper, each folded once. Each half of a sheet is a *leaf*, and the
-two halves are *partners*. A leaf has two *pages*, its front and its back. A *gathering* is a bundle
-of sheets that are nested inside one another, and is known by its *signature*, such as A. The
+An old book is made of *sheets* of paper, each folded once. Each half of a sheet is a *leaf*, and
+the two halves are *partners*. A leaf has two *pages*, its front and its back. A *gathering* is a
+bundle of sheets that are nested inside one another, and is known by its *signature*, such as A. The
 gatherings are sewn together to make the book. Over the years some leaves are lost and others are
 inserted, and the formula notes both.
 
@@ -240,9 +240,10 @@ these two slips are noticed.** Any other words are just a reason, as in `duplica
 
 ### What `pages` prints
 
-`pages` prints three fields, separated by tabs, for each surviving page in reading order: its number,
-its label and its image. A scan with no name is given by its line, as in `line 5`, and a page that
-`rescan` requests has `needs rescanning`. The extras that count follow, in the order of their lines.
+`pages` prints three fields, separated by tabs, for each surviving page in reading order: its
+number, its label and its image. A scan with no name is given by its line, as in `line 5`, and a
+page that `rescan` requests has `needs rescanning`. The extras that count follow, in the order of
+their lines.
 
 ### Extras that need retaking
 
